@@ -1,0 +1,124 @@
+// A campaign is all the inputs together, once they're known to fit each other.
+import ./inputs { Channel, Criteria, Point, Run, Time, Zero }
+
+pub type Campaign {
+  pub readonly criteria: Criteria,
+  pub readonly channels: List<Channel>,
+  pub readonly plan: List<Point>,
+  pub readonly runs: List<Run>,
+  pub readonly zeros: List<Zero>,
+}
+
+pub type Problem =
+  | no_set_channel
+  | duplicate_channel(channel: Text)
+  | empty_range(channel: Text)
+  | empty_plan
+  | duplicate_point(point: Text)
+  | wrong_targets(point: Text)
+  | empty_run(run: Text)
+  | wrong_reading_count(time: Time)
+  | sample_out_of_order(run: Text, time: Time)
+  | overlapping_runs(first: Text, second: Text)
+  | duplicate_zero(time: Time)
+
+Problem is Shown {
+  fn text(self) -> Text {
+    match self {
+      :no_set_channel => "no channel has the role set, so nothing tells one point from another"
+      :duplicate_channel(channel) => "two channels are named {channel}"
+      :empty_range(channel) => "channel {channel}: low has to be below high"
+      :empty_plan => "the plan has no points"
+      :duplicate_point(point) => "two points are named {point}"
+      :wrong_targets(point) => "point {point} needs a target for each set channel, and no other"
+      :empty_run(run) => "run {run} has no samples"
+      :wrong_reading_count(time) => "the readings at {seconds(time)} don't match the channels"
+      :sample_out_of_order(run, time) =>
+        "run {run}: the sample at {seconds(time)} isn't later than the one before it"
+      :overlapping_runs(first, second) =>
+        "runs {first} and {second} overlap in time; all runs and zeros have to share one clock"
+      :duplicate_zero(time) => "two zeros were read at {seconds(time)}"
+    }
+  }
+}
+
+fn seconds(time: Time) -> Text { "{time.text().without_trailing_zeros()} s" }
+
+// Runs and zeros may come in any order, and the campaign has them in order of time.
+pub fn Campaign.new(
+  criteria: Criteria,
+  take channels: List<Channel>,
+  take plan: List<Point>,
+  take runs: List<Run>,
+  take zeros: List<Zero>,
+) -> Campaign fails Problem {
+  check_channels(channels)
+  check_plan(plan, channels)
+  for run in runs { check_run(run, channels) }
+  zeros.sort_by(zero => zero.time)
+  check_zeros(zeros, channels)
+  Campaign { criteria, channels, plan, runs: into_timeline(runs), zeros }
+}
+
+fn check_channels(channels: [Channel]) fails Problem {
+  if not channels.any(channel => channel.role == :set) { fail :no_set_channel }
+  var names = Set<Text>()
+  for channel in channels {
+    if not names.add(channel.name) { fail :duplicate_channel(channel.name) }
+    if channel.low >= channel.high { fail :empty_range(channel.name) }
+  }
+}
+
+fn check_plan(plan: [Point], channels: [Channel]) fails Problem {
+  // With nothing planned, "nothing to repeat" would be a false comfort.
+  if plan.is_empty() { fail :empty_plan }
+
+  is_set = channels.map(channel => channel.role == :set)
+  var names = Set<Text>()
+  for point in plan {
+    if not names.add(point.name) { fail :duplicate_point(point.name) }
+    has_target = point.targets.map(target => target is not none)
+    if has_target != is_set { fail :wrong_targets(point.name) }
+  }
+}
+
+// A sample that was logged twice would count twice towards a stretch, so times have to rise.
+fn check_run(run: Run, channels: [Channel]) fails Problem {
+  if run.samples.is_empty() { fail :empty_run(run.name) }
+  for at, sample in run.samples {
+    if sample.readings.size != channels.size { fail :wrong_reading_count(sample.time) }
+    if at > 0 and sample.time <= run.samples[at - 1].time {
+      fail :sample_out_of_order(run.name, sample.time)
+    }
+  }
+}
+
+fn check_zeros(zeros: [Zero], channels: [Channel]) fails Problem {
+  for at, zero in zeros {
+    if zero.readings.size != channels.size { fail :wrong_reading_count(zero.time) }
+    if at > 0 and zero.time <= zeros[at - 1].time { fail :duplicate_zero(zero.time) }
+  }
+}
+
+// Puts runs in order of time, and joins the pieces of one that a logger split over several files.
+fn into_timeline(take runs: List<Run>) -> List<Run> fails Problem {
+  runs.sort_by(run => run.samples[0].time)
+
+  var timeline = List<Run>()
+  for run in take runs {
+    if edit timeline.last() is some(previous) {
+      if run.samples[0].time <= previous.samples[previous.samples.size - 1].time {
+        fail :overlapping_runs(previous.name, run.name)
+      }
+
+      if run.name == previous.name and run.configuration == previous.configuration {
+        previous.samples.append(take run.samples)
+        continue
+      }
+    }
+
+    timeline.push(run)
+  }
+
+  timeline
+}

@@ -1,0 +1,67 @@
+import ./fixtures { campaign_of, channels, criteria, dwell, point, run, zero }
+
+fn with_channels(take given: List<Channel>) -> Campaign {
+  Campaign.new(criteria, given, [point("P", 0)], [], [])
+}
+
+fn with_runs(take runs: List<Run>) -> Campaign { campaign_of([point("P", 0)], runs, []) }
+
+test "runs and zeros are put in order of time" {
+  runs: List<Run> = [run("2", dwell(20, 0, [1])), run("1", dwell(10, 0, [1]))]
+  made = campaign_of([point("P", 0)], runs, [zero(30, 0), zero(5, 0)])
+  expect made.runs.map(each_run => each_run.name) == ["1", "2"]
+  expect made.zeros == [zero(5, 0), zero(30, 0)]
+}
+
+test "the pieces of a run are joined, unless the configuration changed" {
+  made = with_runs([
+    run("1", dwell(12, 0, [3])),
+    run("1", dwell(10, 0, [1, 2])),
+    run("1", dwell(13, 0, [4]), "flaps"),
+  ])
+  expect made.runs == [run("1", dwell(10, 0, [1, 2, 3])), run("1", dwell(13, 0, [4]), "flaps")]
+}
+
+test "channels that make no sense are refused" {
+  expect with_channels([channels[2]]) fails :no_set_channel
+  expect with_channels([channels[0], channels[0]]) fails :duplicate_channel("speed")
+  expect with_channels([Channel { ..channels[0], high: 0 }]) fails :empty_range("speed")
+}
+
+test "a plan that makes no sense is refused" {
+  expect campaign_of([], [], []) fails :empty_plan
+  expect campaign_of([point("P", 0), point("P", 2)], [], []) fails :duplicate_point("P")
+
+  wrong: List<List<inputs.Reading?>> = [[30, none, none], [30, 0, 5], [30, 0]]
+  for targets in wrong {
+    expect campaign_of([Point { ..point("P", 0), targets }], [], []) fails :wrong_targets("P")
+  }
+}
+
+test "a sample can't be counted twice" {
+  expect with_runs([run("1", dwell(10, 0, [1, 1]) + dwell(11, 0, [1]))]) fails :sample_out_of_order(
+    "1",
+    11,
+  )
+  expect with_runs([
+    run("1", dwell(10, 0, [1, 1])),
+    run("1", dwell(11, 0, [1])),
+  ]) fails :overlapping_runs("1", "1")
+}
+
+test "runs whose clocks each start again are refused" {
+  expect with_runs([
+    run("1", dwell(0, 0, [1, 1])),
+    run("2", dwell(0, 0, [1, 1])),
+  ]) fails :overlapping_runs("1", "2")
+}
+
+test "malformed runs and zeros are refused" {
+  plan: List<Point> = [point("P", 0)]
+  expect with_runs([run("1", [])]) fails :empty_run("1")
+  expect with_runs([
+    run("1", [inputs.Sample { time: 7, readings: [30] }]),
+  ]) fails :wrong_reading_count(7)
+  expect campaign_of(plan, [], [Zero { time: 7, readings: [] }]) fails :wrong_reading_count(7)
+  expect campaign_of(plan, [], [zero(7, 0), zero(7, 1)]) fails :duplicate_zero(7)
+}

@@ -1,0 +1,48 @@
+// A small tunnel for the tests: speed and angle are set, and lift is measured.
+import ./campaign { Campaign }
+import ./inputs { Channel, Criteria, Point, Reading, Run, Sample, Time, Zero }
+
+pub const criteria = Criteria { required_samples: 3, max_gap: 1 }
+
+pub const channels: List<Channel> = [
+  Channel { name: "speed", role: :set, low: 0, high: 80, tolerance: 0.1 },
+  Channel { name: "alpha", role: :set, low: -20, high: 20, tolerance: 0.05 },
+  Channel {
+    name: "lift",
+    role: :measured,
+    low: -500,
+    high: 500,
+    tolerance: 1,
+    drift_limit: 0.5,
+    repeat_limit: 2,
+  },
+]
+
+// A point at a speed of 30.
+pub fn point(name: Str, alpha: Reading, configuration: Str = "clean") -> Point {
+  Point { name, configuration, targets: [30, alpha, none] }
+}
+
+// Samples at a speed of 30, a second apart.
+pub fn dwell(start: Int, alpha: Reading, lifts: [Reading?]) -> List<Sample> {
+  List.filled_by(lifts.size, at => Sample {
+    time: Time(start + at),
+    readings: [30, alpha, lifts[at]],
+  })
+}
+
+pub fn run(name: Str, take samples: List<Sample>, configuration: Str = "clean") -> Run {
+  Run { name, configuration, samples }
+}
+
+pub fn zero(time: Time, lift: Reading?, take configuration: Text? = none) -> Zero {
+  Zero { time, configuration, readings: [0, 0, lift] }
+}
+
+pub fn campaign_of(
+  take plan: List<Point>,
+  take runs: List<Run>,
+  take zeros: List<Zero>,
+) -> Campaign {
+  Campaign.new(criteria, channels, plan, runs, zeros)
+}

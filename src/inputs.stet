@@ -1,0 +1,49 @@
+// What the engineers supply: instruments, a plan, recorded runs and wind-off zeros.
+//
+// Numbers are exact decimals, so that 30.1 is within 0.1 of 30, as it wouldn't be in floats. Their
+// ranges leave room for sums and differences in 64 bits.
+
+// An amount in a channel's own unit.
+pub type Quantity = Decimal(9)
+pub type Reading = Quantity where -1_000_000_000 <= it <= 1_000_000_000
+pub type Limit = Quantity where 0 <= it <= 1_000_000_000
+
+// Samples and zeros are timed on one clock, which may start anywhere.
+pub type Seconds = Decimal(6)
+pub type Time = Seconds where -1_000_000_000_000 <= it <= 1_000_000_000_000
+
+pub type SampleCount = Int where it >= 1
+pub type MaxGap = Seconds where it > 0
+
+// What counts as a long enough, unbroken stretch.
+pub data Criteria {
+  required_samples: SampleCount,
+  max_gap: MaxGap,  // A longer wait between two samples breaks a stretch.
+}
+
+// The plan gives a target for a channel that's set, such as speed or angle. A channel that's only
+// measured, such as lift, may settle at any level.
+pub type Role = set | measured
+
+pub data Channel {
+  name: Text,
+  role: Role,
+  low: Reading,  // The instrument's range.
+  high: Reading,
+  tolerance: Limit,             // Plus or minus.
+  drift_limit: Limit? = none,   // With none, the channel has no zero, as a temperature doesn't.
+  repeat_limit: Limit? = none,  // With none, repeats aren't compared on this channel.
+}
+
+// Each list of targets or readings below has one item for each channel, in the channels' order.
+
+pub data Point { name: Text, configuration: Text, targets: List<Reading?> }
+
+// A reading is none if the instrument gave nothing.
+pub data Sample { time: Time, readings: List<Reading?> }
+
+// Samples that were recorded one after another, with the model in one configuration.
+pub data Run { name: Text, configuration: Text, samples: List<Sample> }
+
+// A wind-off reading. One with no configuration holds for them all.
+pub data Zero { time: Time, configuration: Text? = none, readings: List<Reading?> }
