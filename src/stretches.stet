@@ -1,0 +1,261 @@
+// Finds the steady stretches at a planned point.
+//
+// A visit is an unbroken series of samples that are each usable: on the point's targets, with every
+// instrument reading inside its range. Each visit gives one stretch, its longest settled part.
+import ./campaign { Campaign }
+import ./inputs { Channel, Point, Reading, Sample }
+import ./settling
+
+// The samples from `start` up to but not including `end`, in one of a campaign's runs.
+pub data Stretch { run: Size, start: Size, end: Size } where start < end
+
+pub fn Stretch.size(self) -> Int { @end - @start }
+
+pub fn Stretch.samples(self, campaign: Campaign) -> [Sample] {
+  campaign.runs[@run].samples[@start..@end]
+}
+
+// What SPEC.md asks of a stretch, apart from its length. It shares no code with the search.
+pub spec fn is_steady(campaign: Campaign, point: Point, stretch: Stretch) -> Bool {
+  stretch.run < campaign.runs.size
+    and campaign.runs[stretch.run].configuration == point.configuration
+    and holds_steady(
+      campaign,
+      point,
+      campaign.runs[stretch.run].samples,
+      stretch.start,
+      stretch.end,
+    )
+}
+
+spec fn holds_steady(
+  campaign: Campaign,
+  point: Point,
+  samples: [Sample],
+  start: Int,
+  end: Int,
+) -> Bool {
+  0 <= start < end <= samples.size
+    and is_unbroken_visit(campaign, point, samples, start, end)
+    and are_all_settled(samples, start, end, campaign.channels)
+}
+
+spec fn is_unbroken_visit(
+  campaign: Campaign,
+  point: Point,
+  samples: [Sample],
+  start: Int,
+  end: Int,
+) -> Bool {
+  (every at in start..end { is_in_tolerance(samples[at], point, campaign.channels) })
+    and every at in start + 1..end {
+      samples[at].time - samples[at - 1].time <= campaign.criteria.max_gap
+    }
+}
+
+spec fn is_in_tolerance(sample: Sample, point: Point, channels: [Channel]) -> Bool {
+  every at, channel in channels {
+    sample.readings.get(at) is some(some(reading))
+      and channel.low < reading < channel.high
+      and if point.targets.get(at) is some(some(target)) {
+        target - channel.tolerance <= reading <= target + channel.tolerance
+      }
+  }
+}
+
+spec fn are_all_settled(samples: [Sample], start: Int, end: Int, channels: [Channel]) -> Bool {
+  every at in 0..channels.size { has_settled(samples, start, end, at, channels[at]) }
+}
+
+spec fn has_settled(samples: [Sample], start: Int, end: Int, at: Int, channel: Channel) -> Bool {
+  every i in start..end {
+    every j in start..end {
+      if samples[i].readings.get(at) is some(some(a))
+          and samples[j].readings.get(at) is some(some(b)) {
+        a - b <= channel.tolerance * 2
+      }
+    }
+  }
+}
+
+// Returns the stretch of each visit to the point, however short, in order of time.
+pub fn find(campaign: Campaign, point: Point) -> List<Stretch> {
+  claim every stretch in result { is_steady(campaign, point, stretch) }
+
+  // No steady stretch is overlooked: its run gives one that's at least as long.
+  claim every other: Stretch {
+    if is_steady(campaign, point, other) {
+      any stretch in result { stretch.run == other.run and stretch.size() >= other.size() }
+    }
+  }
+
+  var found = List<Stretch>()
+  for at, run in campaign.runs {
+    invariant every stretch in found { is_steady(campaign, point, stretch) }
+    invariant every other: Stretch {
+      if other.run < at and is_steady(campaign, point, other) {
+        any stretch in found { stretch.run == other.run and stretch.size() >= other.size() }
+      }
+    }
+
+    if run.configuration == point.configuration { found.append(find_in_run(campaign, point, at)) }
+  }
+
+  found
+}
+
+fn find_in_run(campaign: Campaign, point: Point, run: Size) -> List<Stretch> {
+  require run < campaign.runs.size
+  spec recorded = campaign.runs[run].samples
+  claim every stretch in result {
+    stretch.run == run and holds_steady(campaign, point, recorded, stretch.start, stretch.end)
+  }
+
+  claim every from: Size, to: Size {
+    if holds_steady(campaign, point, recorded, from, to) {
+      any stretch in result { stretch.size() >= to - from }
+    }
+  }
+
+  samples = campaign.runs[run].samples
+  var found = List<Stretch>(), start: Size = 0
+  while start < samples.size {
+    invariant every stretch in found {
+      stretch.run == run and holds_steady(campaign, point, samples, stretch.start, stretch.end)
+    }
+
+    invariant every from: Size, to: Size {
+      if from < start and holds_steady(campaign, point, samples, from, to) {
+        any stretch in found { stretch.size() >= to - from }
+      }
+    }
+
+    end = end_of_visit(campaign, point, samples, start)
+    if end == start {
+      start += 1
+    } else {
+      found.push(longest_settled(samples, Stretch { run, start, end }, campaign.channels))
+      start = end
+    }
+  }
+
+  found
+}
+
+// Returns `start` itself if that sample isn't usable.
+fn end_of_visit(campaign: Campaign, point: Point, samples: [Sample], start: Size) -> Size {
+  require start < samples.size
+  claim start <= result <= samples.size
+  claim is_unbroken_visit(campaign, point, samples, start, result)
+  claim result == samples.size
+    or not is_in_tolerance(samples[result], point, campaign.channels)
+    or result > start
+      and samples[result].time - samples[result - 1].time > campaign.criteria.max_gap
+
+  var end = start
+  while end < samples.size and is_usable(samples[end], point, campaign.channels) {
+    invariant start <= end <= samples.size
+      and is_unbroken_visit(campaign, point, samples, start, end)
+
+    if end > start and samples[end].time - samples[end - 1].time > campaign.criteria.max_gap {
+      break
+    }
+
+    end += 1
+  }
+
+  end
+}
+
+fn is_usable(sample: Sample, point: Point, channels: [Channel]) -> Bool {
+  claim result == is_in_tolerance(sample, point, channels)
+
+  for at, channel in channels {
+    reading = sample.readings[at] else return false
+    if not is_in_range(reading, channel) { return false }
+    if point.targets[at] is some(target) and not is_on_target(reading, target, channel) {
+      return false
+    }
+  }
+
+  true
+}
+
+// A saturated instrument reads the very end of its range, and looks perfectly steady there.
+pub fn is_in_range(reading: Reading, channel: Channel) -> Bool {
+  channel.low < reading < channel.high
+}
+
+pub fn is_on_target(reading: Reading, target: Reading, channel: Channel) -> Bool {
+  (reading - target).abs() <= channel.tolerance
+}
+
+// Returns the longest part of a visit in which every channel is settled. Of two that tie, it takes
+// the later, which has had longer to settle.
+fn longest_settled(samples: [Sample], visit: Stretch, channels: [Channel]) -> Stretch {
+  require visit.end <= samples.size
+  claim result.run == visit.run and visit.start <= result.start and result.end <= visit.end
+  claim are_all_settled(samples, result.start, result.end, channels)
+  claim every from: Size, to: Size {
+    if visit.start <= from < to <= visit.end and are_all_settled(samples, from, to, channels) {
+      to - from <= result.size()
+    }
+  }
+
+  // For each sample, the earliest start that all the channels so far allow.
+  var starts = List<Size>.filled(visit.size(), visit.start)
+  for at, channel in channels {
+    invariant starts.size == visit.size()
+    invariant every k in 0..starts.size {
+      is_earliest_start(samples, visit, starts[k], visit.start + k + 1, channels[..at])
+    }
+
+    own = channel_starts(samples, visit, at, channel)
+    starts = List.filled_by(starts.size, k => max(starts[k], own[k]))
+  }
+
+  var best = Stretch { ..visit, end: visit.start + 1 }
+  for k, start in starts {
+    invariant best.run == visit.run and visit.start <= best.start and best.end <= visit.end
+    invariant are_all_settled(samples, best.start, best.end, channels)
+    invariant every done in 0..k { visit.start + done + 1 - starts[done] <= best.size() }
+
+    candidate = Stretch { ..visit, start, end: visit.start + k + 1 }
+    if candidate.size() >= best.size() { best = candidate }
+  }
+
+  best
+}
+
+spec fn is_earliest_start(
+  samples: [Sample],
+  visit: Stretch,
+  start: Int,
+  end: Int,
+  channels: [Channel],
+) -> Bool {
+  visit.start <= start < end
+    and are_all_settled(samples, start, end, channels)
+    and (start == visit.start or not are_all_settled(samples, start - 1, end, channels))
+}
+
+// For each sample of a visit, returns where one channel's longest settled window up to it starts.
+fn channel_starts(samples: [Sample], visit: Stretch, at: Size, channel: Channel) -> List<Size> {
+  require visit.end <= samples.size
+  claim result.size == visit.size()
+  claim every k in 0..result.size {
+    visit.start <= result[k] <= visit.start + k
+      and has_settled(samples, result[k], visit.start + k + 1, at, channel)
+  }
+
+  claim every k in 0..result.size {
+    result[k] == visit.start
+      or not has_settled(samples, result[k] - 1, visit.start + k + 1, at, channel)
+  }
+
+  values = samples[visit.start..visit.end].map(sample => {
+    sample.readings[at] else panic("a visit's samples have every reading")
+  })
+
+  settling.window_starts(values, channel.tolerance).map(start => Size(visit.start + start))
+}
