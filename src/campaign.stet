@@ -1,5 +1,5 @@
 // A campaign is all the inputs together, once they're known to fit each other.
-import ./inputs { Channel, Criteria, Point, Run, Time, Zero }
+import ./inputs { Channel, Criteria, Point, Run, Sample, Time, Zero }
 
 pub type Campaign {
   pub readonly criteria: Criteria,
@@ -7,6 +7,16 @@ pub type Campaign {
   pub readonly plan: List<Point>,
   pub readonly runs: List<Run>,
   pub readonly zeros: List<Zero>,
+}
+  claim every run in @runs { times_rise(run.samples) }
+  claim every later in 0..@zeros.size {
+    every earlier in 0..later { @zeros[earlier].time <= @zeros[later].time }
+  }
+
+pub spec fn times_rise(samples: [Sample]) -> Bool {
+  every later in 0..samples.size {
+    every earlier in 0..later { samples[earlier].time < samples[later].time }
+  }
 }
 
 pub type Problem =
@@ -84,8 +94,12 @@ fn check_plan(plan: [Point], channels: [Channel]) fails Problem {
 
 // A sample that was logged twice would count twice towards a stretch, so times have to rise.
 fn check_run(run: Run, channels: [Channel]) fails Problem {
+  claim if succeeds { times_rise(run.samples) }
+
   if run.samples.is_empty() { fail :empty_run(run.name) }
   for at, sample in run.samples {
+    invariant times_rise(run.samples[..at])
+
     if sample.readings.size != channels.size { fail :wrong_reading_count(sample.time) }
     if at > 0 and sample.time <= run.samples[at - 1].time {
       fail :sample_out_of_order(run.name, sample.time)
@@ -102,10 +116,17 @@ fn check_zeros(zeros: [Zero], channels: [Channel]) fails Problem {
 
 // Puts runs in order of time, and joins the pieces of one that a logger split over several files.
 fn into_timeline(take runs: List<Run>) -> List<Run> fails Problem {
+  proved require every run in runs { times_rise(run.samples) }
+  claim if succeeds {
+    every run in result { times_rise(run.samples) }
+  }
+
   runs.sort_by(run => run.samples[0].time)
 
   var timeline = List<Run>()
   for run in take runs {
+    invariant every placed in timeline { times_rise(placed.samples) }
+
     if edit timeline.last() is some(previous) {
       if run.samples[0].time <= previous.samples[previous.samples.size - 1].time {
         fail :overlapping_runs(previous.name, run.name)
