@@ -13,6 +13,9 @@ pub type Fault =
   | unread(zero: Size, channel: Size)
   | drifted(before: Size, channel: Size)
 
+// A stretch whose zeros held: the one at `zero_before`, and the next.
+pub data Measurement { stretch: Stretch, zero_before: Size }
+
 // The zero at `before` and the next one enclose the stretch, suit its configuration, and agree.
 pub spec fn hold_around(campaign: Campaign, stretch: Stretch, before: Int) -> Bool {
   zeros = campaign.zeros

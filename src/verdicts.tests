@@ -1,0 +1,60 @@
+import ./fixtures { campaign_of, dwell, point, run, zero }
+import ./inputs { Run, Zero }
+
+const good_zeros: List<Zero> = [zero(0, 0), zero(100, 0)]
+
+// Judges a point at an angle of 2.
+fn verdict_of(take runs: List<Run>, take given: List<Zero> = good_zeros) -> Verdict {
+  judge(campaign_of([point("P", 2)], runs, given), 0)
+}
+
+fn first_three(run_at: Size) -> Stretch { Stretch { run: run_at, start: 0, end: 3 } }
+
+test "the required number of samples is enough, and one fewer isn't" {
+  expect verdict_of([run("1", dwell(10, 2, [5, 5, 5]))])
+    == :accepted([Measurement { stretch: first_three(0), zero_before: 0 }])
+  expect verdict_of([run("1", dwell(10, 2, [5, 5]))]) == :missing(:too_short(2, []))
+}
+
+test "short stretches don't add up" {
+  expect verdict_of([run("1", dwell(10, 2, [5, 5, 9, 5, 5]))]) == :missing(:too_short(2, []))
+}
+
+test "samples from two configurations don't add up" {
+  expect verdict_of([run("1", dwell(10, 2, [5, 5])), run("1", dwell(12, 2, [5, 5, 5]), "flaps")])
+    == :missing(:too_short(2, []))
+}
+
+test "a missing point says what went wrong" {
+  expect verdict_of([]) == :missing(:not_run)
+  expect verdict_of([run("1", dwell(10, 2, [5, 5, 5]), "flaps")]) == :missing(:not_run)
+  expect verdict_of([run("1", dwell(10, 3, [5, 5, 5]))]) == :missing(:never_on_target)
+  expect verdict_of([run("1", dwell(10, 2, [500, 500, 500]))]) == :missing(:too_short(0, [2]))
+  expect verdict_of([run("1", dwell(10, 2, [5, 5, none, 5]))]) == :missing(:too_short(2, [2]))
+}
+
+test "drift invalidates every point between those zeros, and no other" {
+  campaign = campaign_of(
+    [point("A", 0), point("B", 2), point("C", 4)],
+    [
+      run("1", dwell(10, 0, [5, 5, 5]) + dwell(13, 2, [7, 7, 7])),
+      run("2", dwell(30, 4, [9, 9, 9])),
+    ],
+    [zero(0, 0), zero(20, 0.6), zero(40, 0.6)],
+  )
+  expect judge(campaign, 0) is :doubtful(:bad_zeros(_, :drifted(0, 2)))
+  expect judge(campaign, 1) is :doubtful(:bad_zeros(_, :drifted(0, 2)))
+  expect judge(campaign, 2) is :accepted(_)
+}
+
+test "a rerun between good zeros rescues a point, without the invalid stretch" {
+  expect verdict_of(
+    [run("1", dwell(10, 2, [50, 50, 50])), run("2", dwell(30, 2, [5, 5, 5]))],
+    [zero(0, 9), zero(20, 0), zero(40, 0)],
+  ) == :accepted([Measurement { stretch: first_three(1), zero_before: 1 }])
+}
+
+test "a point is doubtful until its closing zero is read" {
+  expect verdict_of([run("1", dwell(10, 2, [5, 5, 5]))], [zero(0, 0)])
+    == :doubtful(:bad_zeros(first_three(0), :no_zero_after))
+}
