@@ -1,6 +1,7 @@
 // Decides whether a planned point is accepted, doubtful or missing.
 import ./campaign { Campaign }
 import ./inputs { Point }
+import ./repeats { Disagreement }
 import ./shortfalls { Shortfall }
 import ./stretches { Stretch, is_steady }
 import ./zeros { Measurement }
@@ -8,7 +9,7 @@ import ./zeros { Measurement }
 pub type Verdict = accepted(List<Measurement>) | doubtful(Doubt) | missing(Shortfall)
 
 // Why a point that did settle can't be trusted.
-pub type Doubt = bad_zeros(Stretch, zeros.Fault)
+pub type Doubt = bad_zeros(Stretch, zeros.Fault) | repeats_disagree(Disagreement)
 
 pub spec fn qualifies(campaign: Campaign, point: Point, stretch: Stretch) -> Bool {
   is_steady(campaign, point, stretch)
@@ -17,11 +18,13 @@ pub spec fn qualifies(campaign: Campaign, point: Point, stretch: Stretch) -> Boo
 
 // All that SPEC.md asks of an accepted point's measurements.
 pub spec fn justify(campaign: Campaign, point: Point, measurements: [Measurement]) -> Bool {
-  measurements.size > 0 and every measurement in measurements {
-    qualifies(campaign, point, measurement.stretch)
-      and zeros.hold_around(campaign, measurement.stretch, measurement.zero_before)
-      and not zeros.is_touched_by_drift(campaign, measurement.stretch)
-  }
+  measurements.size > 0
+    and repeats.all_agree(campaign, measurements)
+    and every measurement in measurements {
+      qualifies(campaign, point, measurement.stretch)
+        and zeros.hold_around(campaign, measurement.stretch, measurement.zero_before)
+        and not zeros.is_touched_by_drift(campaign, measurement.stretch)
+    }
 }
 
 // Judges the point at this position in the plan.
@@ -46,6 +49,10 @@ pub fn judge(campaign: Campaign, at: Size) -> Verdict {
 
   if valid.is_empty() {
     return :doubtful(latest_doubt else panic("some stretch wasn't valid"))
+  }
+
+  if repeats.find_disagreement(campaign, valid) is some(disagreement) {
+    return :doubtful(:repeats_disagree(disagreement))
   }
 
   :accepted(valid)

@@ -58,3 +58,17 @@ test "a point is doubtful until its closing zero is read" {
   expect verdict_of([run("1", dwell(10, 2, [5, 5, 5]))], [zero(0, 0)])
     == :doubtful(:bad_zeros(first_three(0), :no_zero_after))
 }
+
+test "repeats that disagree are doubtful, even two against one" {
+  var runs: List<Run> = [run("1", dwell(10, 2, [5, 5, 5])), run("2", dwell(20, 2, [6, 6, 6]))]
+  expect verdict_of(runs) is :accepted([_, _])
+  runs.push(run("3", dwell(30, 2, [9, 9, 9])))
+  expect verdict_of(runs) is :doubtful(:repeats_disagree(_))
+}
+
+test "another configuration's measurement isn't a repeat" {
+  expect verdict_of([
+    run("1", dwell(10, 2, [5, 5, 5])),
+    run("2", dwell(20, 2, [90, 90, 90]), "flaps"),
+  ]) is :accepted([_])
+}
