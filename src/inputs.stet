@@ -37,7 +37,16 @@ pub data Channel {
 
 // Each list of targets or readings below has one item for each channel, in the channels' order.
 
-pub data Point { name: Text, configuration: Text, targets: List<Reading?> }
+pub data Point {
+  name: Text,
+  configuration: Text,
+  targets: List<Reading?>,
+  ignored_runs: List<Text> = [],  // Runs that an engineer has set aside for this point, by name.
+}
+
+pub fn Point.draws_on(self, run: Run) -> Bool {
+  run.configuration == @configuration and not @ignored_runs.has(run.name)
+}
 
 // A reading is none if the instrument gave nothing.
 pub data Sample { time: Time, readings: List<Reading?> }

@@ -13,7 +13,7 @@ pub type Shortfall =
 pub fn explain(campaign: Campaign, point: Point, found: [Stretch]) -> Shortfall {
   var was_run = false, was_on_target = false, unreadable = Set<Size>()
   for run in campaign.runs {
-    if run.configuration != point.configuration { continue }
+    if not point.draws_on(run) { continue }
     was_run = true
     for sample in run.samples {
       if not is_at(sample, point, campaign.channels) { continue }

@@ -19,6 +19,7 @@ pub fn Stretch.samples(self, campaign: Campaign) -> [Sample] {
 pub spec fn is_steady(campaign: Campaign, point: Point, stretch: Stretch) -> Bool {
   stretch.run < campaign.runs.size
     and campaign.runs[stretch.run].configuration == point.configuration
+    and not point.ignored_runs.has(campaign.runs[stretch.run].name)
     and holds_steady(
       campaign,
       point,
@@ -98,7 +99,7 @@ pub fn find(campaign: Campaign, point: Point) -> List<Stretch> {
       }
     }
 
-    if run.configuration == point.configuration { found.append(find_in_run(campaign, point, at)) }
+    if point.draws_on(run) { found.append(find_in_run(campaign, point, at)) }
   }
 
   found

@@ -72,3 +72,19 @@ test "another configuration's measurement isn't a repeat" {
     run("2", dwell(20, 2, [90, 90, 90]), "flaps"),
   ]) is :accepted([_])
 }
+
+test "ignoring a run settles a disagreement, for that point alone" {
+  sweep = dwell(10, 2, [50, 50, 50]) + dwell(13, 4, [9, 9, 9])
+  campaign = campaign_of(
+    [
+      Point { ..point("A", 2), ignored_runs: ["1"] },
+      point("B", 4),
+      Point { ..point("C", 6), ignored_runs: ["1", "2"] },
+    ],
+    [run("1", sweep), run("2", dwell(20, 2, [5, 5, 5]))],
+    good_zeros,
+  )
+  expect judge(campaign, 0) == :accepted([Measurement { stretch: first_three(1), zero_before: 0 }])
+  expect judge(campaign, 1) is :accepted(_)
+  expect judge(campaign, 2) == :missing(:not_run)
+}
