@@ -8,6 +8,7 @@ pub type Shortfall =
   | never_on_target
   // `unreadable` has the channels that were blank or out of range at some time on target.
   | too_short(longest: Int, unreadable: List<Size>)
+  | not_repeated(visits: Int, needed: Int)
 
 // `found` has the point's stretches, none of which is long enough.
 pub fn explain(campaign: Campaign, point: Point, found: [Stretch]) -> Shortfall {

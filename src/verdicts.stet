@@ -1,6 +1,7 @@
 // Decides whether a planned point is accepted, doubtful or missing.
 import ./campaign { Campaign }
 import ./inputs { Point }
+import ./planned_repeats { separate_visits, visits_needed }
 import ./repeats { Disagreement }
 import ./shortfalls { Shortfall }
 import ./stretches { Stretch, is_steady }
@@ -30,25 +31,52 @@ pub spec fn justify(campaign: Campaign, point: Point, measurements: [Measurement
 // Judges the point at this position in the plan.
 pub fn judge(campaign: Campaign, at: Size) -> Verdict {
   require at < campaign.plan.size
-  claim if result is :accepted(measurements) { justify(campaign, campaign.plan[at], measurements) }
-  claim (result is :missing(_))
-    == not any stretch: Stretch { qualifies(campaign, campaign.plan[at], stretch) }
+  spec planned = campaign.plan[at]
+  claim if result is :accepted(measurements) { justify(campaign, planned, measurements) }
+
+  // No valid repeat is left out of the comparison.
+  claim if result is :accepted(measurements) {
+    every stretch in stretches.find(campaign, planned) {
+      if qualifies(campaign, planned, stretch) and zeros.check(campaign, stretch) is :held(_) {
+        any measurement in measurements { measurement.stretch == stretch }
+      }
+    }
+  }
+
+  // A point is missing just when it has no stretch, or it's a planned repeat that's still to come.
+  claim (result is :missing(shortfall) and shortfall is not :not_repeated(_, _))
+    == not any stretch: Stretch { qualifies(campaign, planned, stretch) }
+  claim if result is :missing(:not_repeated(_, _)) {
+    any earlier in campaign.plan[..at] {
+      earlier.configuration == planned.configuration and earlier.targets == planned.targets
+    }
+  }
 
   point = campaign.plan[at]
   found = stretches.find(campaign, point)
   long_enough = found.filter(stretch => stretch.size() >= campaign.criteria.required_samples)
   if long_enough.is_empty() { return :missing(shortfalls.explain(campaign, point, found)) }
 
+  needed = visits_needed(campaign.plan, at)
+  visits = separate_visits(campaign, point, long_enough)
+  if visits < needed { return :missing(:not_repeated(visits, needed)) }
+
   var valid = List<Measurement>(), latest_doubt: Doubt? = none
-  for stretch in long_enough {
+  for done, stretch in long_enough {
+    invariant every earlier in long_enough[..done] {
+      if zeros.check(campaign, earlier) is :held(_) {
+        any measurement in valid { measurement.stretch == earlier }
+      }
+    }
+
     match zeros.check(campaign, stretch) {
       :held(zero_before) => valid.push(Measurement { stretch, zero_before })
       :failed(fault) => latest_doubt = :bad_zeros(stretch, fault)
     }
   }
 
-  if valid.is_empty() {
-    return :doubtful(latest_doubt else panic("some stretch wasn't valid"))
+  if separate_visits(campaign, point, valid.map(measurement => measurement.stretch)) < needed {
+    return :doubtful(latest_doubt else panic("there were enough visits, so some weren't valid"))
   }
 
   if repeats.find_disagreement(campaign, valid) is some(disagreement) {

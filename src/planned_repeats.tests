@@ -1,0 +1,53 @@
+import ./fixtures { campaign_of, dwell, point, run, zero }
+import ./inputs { Run, Zero }
+import ./verdicts { Verdict, judge }
+
+// The verdict on the second listing of an angle of 2, when the first is accepted.
+fn second_listing(
+  take runs: List<Run>,
+  take zeros: List<Zero> = [zero(0, 0), zero(99, 0)],
+) -> Verdict {
+  campaign = campaign_of([point("first", 2), point("second", 2)], runs, zeros)
+  expect judge(campaign, 0) is :accepted(_)
+  judge(campaign, 1)
+}
+
+fn steady(start: Int) -> List<Sample> { dwell(start, 2, [5, 5, 5]) }
+
+test "only the same targets in the same configuration are a planned repeat" {
+  plan: List<Point> = [
+    point("A", 2),
+    point("B", 2, "flaps"),
+    point("C", 4),
+    point("D", 2),
+    point("E", 2),
+  ]
+  expect List.filled_by(5, at => visits_needed(plan, at)) == [1, 1, 1, 2, 3]
+}
+
+test "one visit doesn't do for two listings" {
+  expect second_listing([run("1", steady(10))]) == :missing(:not_repeated(1, 2))
+}
+
+test "another run, or a return in the same run, is a repeat" {
+  expect second_listing([run("1", steady(10)), run("2", steady(13))]) is :accepted(_)
+  expect second_listing([run("1", steady(10) + dwell(13, 4, [9, 9, 9]) + steady(16))])
+    is :accepted(_)
+}
+
+test "gusts and lost readings don't make a repeat" {
+  gusts = dwell(13, 3, [5, 5]) + dwell(15, 2, [5]) + dwell(16, 3, [5, 5])
+  lost =
+    List.filled_by(3, at => Sample { time: inputs.Time(13 + at), readings: [none, none, none] })
+  for between in [gusts, lost] {
+    expect second_listing([run("1", steady(10) + between + steady(18))])
+      == :missing(:not_repeated(1, 2))
+  }
+}
+
+test "a repeat between drifted zeros is doubtful" {
+  expect second_listing(
+    [run("1", steady(10)), run("2", steady(30))],
+    [zero(0, 0), zero(20, 0), zero(40, 9)],
+  ) is :doubtful(:bad_zeros(_, :drifted(1, 2)))
+}
