@@ -1,0 +1,88 @@
+// Reads each kind of input from CSV. Columns are found by name, and any others are passed over.
+import ./inputs { Channel, Limit, Point, Reading, Role }
+import ./sheet { Sheet }
+
+// The other files have a column for each channel beside these.
+const reserved_names = ["point", "configuration", "ignore_runs", "run", "time"]
+
+pub fn read_channels(text: Str) -> List<Channel> fails sheet.Error {
+  var rows = Sheet(text)
+  name = rows.column("channel")
+  role = rows.column("role")
+  low = rows.column("low")
+  high = rows.column("high")
+  tolerance = rows.column("tolerance")
+
+  // These two have to be there even if they're blank, so that a typo can't turn a check off.
+  drift_limit = rows.column("drift_limit")
+  repeat_limit = rows.column("repeat_limit")
+
+  var channels = List<Channel>()
+  while rows.next() {
+    if reserved_names.has(rows.cell(name)) {
+      fail rows.error(name, "{rows.cell(name)} is the name of another column")
+    }
+
+    channels.push(Channel {
+      name: rows.name(name),
+      role: Role.from_name(rows.cell(role)) else fail rows.error(role, "expected set or measured"),
+      low: rows.number(low),
+      high: rows.number(high),
+      tolerance: rows.limit(tolerance),
+      drift_limit: optional_limit(rows, drift_limit),
+      repeat_limit: optional_limit(rows, repeat_limit),
+    })
+  }
+
+  channels
+}
+
+fn optional_limit(rows: Sheet, column: Int) -> Limit? {
+  if rows.cell(column).is_empty() { none } else { rows.limit(column) }
+}
+
+pub fn read_plan(text: Str, channels: [Channel]) -> List<Point> fails sheet.Error {
+  var rows = Sheet(text)
+  name = rows.column("point")
+  configuration = rows.column("configuration")
+  ignore_runs = rows.find_column("ignore_runs")
+  columns = channel_columns(rows, channels, channel => channel.role == :set)
+
+  var plan = List<Point>()
+  while rows.next() {
+    plan.push(Point {
+      name: rows.name(name),
+      configuration: rows.name(configuration),
+      targets: List.filled_by(channels.size, at => target(rows, try columns[at], channels[at])),
+      ignored_runs: if ignore_runs is some(column) { split_names(rows.cell(column)) } else { [] },
+    })
+  }
+
+  plan
+}
+
+// A target for a measured channel is refused, since passing over it would accept any value.
+fn target(rows: Sheet, column: Int, channel: Channel) -> Reading? {
+  if channel.role == :set { return rows.number(column) }
+  if rows.cell(column).is_empty() { return none }
+  fail rows.error(column, "a channel can only have a target if its role is set")
+}
+
+fn split_names(cell: Str) -> List<Text> {
+  cell.split(';').map(name => Text(name.trim())).filter(name => not name.is_empty())
+}
+
+// Returns each channel's column, which is none if it isn't there and isn't required.
+fn channel_columns(
+  rows: Sheet,
+  channels: [Channel],
+  is_required: fn(Channel) -> Bool,
+) -> List<Int?> {
+  channels.map(channel => {
+    if is_required(channel) {
+      some(rows.column(channel.name))
+    } else {
+      rows.find_column(channel.name)
+    }
+  })
+}

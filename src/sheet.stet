@@ -1,0 +1,91 @@
+// A CSV text with a header, read a row at a time. Spaces around names and cells don't count.
+import csv
+import ./inputs { Limit, Quantity, Reading, Seconds, Time }
+
+pub data Error { line: Int, message: Text }
+
+Error is Shown {
+  fn text(self) -> Text { "line {@line}: {@message}" }
+}
+
+pub type Sheet { rows: csv.Reader }
+
+pub fn Sheet.new(text: Str) -> Sheet fails Error {
+  var rows = csv.named_reader(text, ',') catch e { fail malformed(e) }
+  rows.rename_columns(name => name.trim()) catch e { fail malformed(e) }
+  Sheet { rows }
+}
+
+fn malformed(problem: csv.ParseError) -> Error {
+  Error { line: problem.line, message: "{problem.kind.message()}" }
+}
+
+// Moves to the next row, past any that are only commas, as spreadsheets often write.
+pub fn Sheet.next(edit self) -> Bool fails Error {
+  loop {
+    has_row = @rows.next() catch e { fail malformed(e) }
+    if not has_row { return false }
+    if @rows.row.any(cell => not cell.is_blank()) { return true }
+  }
+}
+
+pub fn Sheet.find_column(self, name: Str) -> Int? { @rows.names.find_where(own => own == name) }
+
+pub fn Sheet.column(self, name: Str) -> Int fails Error {
+  @find_column(name) else fail Error { line: @rows.line, message: "there's no column named {name}" }
+}
+
+// A failure for one of the current row's cells.
+pub fn Sheet.error(self, column: Int, message: Str) -> Error {
+  Error { line: @rows.line, message: "{@rows.names[column]}: {message}" }
+}
+
+pub fn Sheet.cell(self, column: Int) -> Str { @rows.row[column].trim() }
+
+pub fn Sheet.name(self, column: Int) -> Str fails Error {
+  if @cell(column).is_empty() { fail @error(column, "can't be blank") }
+  @cell(column)
+}
+
+// Loggers write a blank, NaN, Inf or a marker such as 9.9E37 where they have no value. Those are
+// none, since no instrument's range has them.
+pub fn Sheet.reading(self, column: Int) -> Reading? fails Error {
+  text = @cell(column)
+  if read_rounded<Quantity>(text) is some(number) { return Reading.of(number) }
+  if text.is_empty() or text.to_float() is not none { return none }
+  if text.trim_chars(signs).lower_ascii() is "nan" | "inf" | "infinity" { return none }
+  fail @error(column, "expected a number or a blank, but found {text}")
+}
+
+const signs = ascii_set("+-")
+
+pub fn Sheet.number(self, column: Int) -> Reading fails Error {
+  if read_rounded<Quantity>(@cell(column)) is some(number) and Reading.of(number) is some(reading) {
+    return reading
+  }
+
+  fail @error(column, "expected a number from -1e9 to 1e9")
+}
+
+// A limit isn't rounded. One too fine to hold would mean that the readings are too, and rounding
+// those would make any channel look steady.
+pub fn Sheet.limit(self, column: Int) -> Limit fails Error {
+  if Quantity.read(@cell(column)) is some(number) and Limit.of(number) is some(limit) {
+    return limit
+  }
+
+  fail @error(column, "expected a number from 0 to 1e9, with at most 9 decimal places")
+}
+
+pub fn Sheet.time(self, column: Int) -> Time fails Error {
+  if read_rounded<Seconds>(@cell(column)) is some(number) and Time.of(number) is some(time) {
+    return time
+  }
+
+  fail @error(column, "expected a number of seconds from -1e12 to 1e12")
+}
+
+// Programs often print all of a float's digits, so extra decimal places are rounded off.
+fn read_rounded<D: Decimal>(text: Str) -> D? {
+  D.read(text) else D.from_float(try text.to_float(), :half_even)
+}

@@ -1,0 +1,53 @@
+// Reads a row's column 1, which is named x and has this cell.
+fn with_cell<T: Owned>(cell: Str, read_cell: fn(Sheet) -> T fails Error) -> T {
+  text = "id,x\n1,{cell}\n"
+  var rows = Sheet(text)
+  expect rows.next()
+  read_cell(rows)
+}
+
+test "a spreadsheet's export is read" {
+  var rows = Sheet("\u{feff}a, b \r\n,\r\n\r\n\"x, y\", z \r\n,\r\n")
+  expect rows.column("b") == 1
+  expect rows.next()
+  expect rows.cell(0) == "x, y" and rows.cell(1) == "z"
+  expect not rows.next()
+}
+
+test "malformed CSV is refused, with its line" {
+  expect Sheet("a, a\n") fails Error { line: 1, .. }
+  var rows = Sheet("a,b\n1,2\n3\n")
+  expect rows.next()
+  expect rows.next() fails Error { line: 3, .. }
+}
+
+test "readings are exact, and extra places are rounded" {
+  expect with_cell("30.1", row => row.reading(1)) == 30.1
+  expect with_cell("-1.5e-3", row => row.reading(1)) == -0.0015
+  expect with_cell("0.30000000000000004", row => row.reading(1)) == 0.3
+  expect with_cell("1799335860.1234567", row => row.time(1)) == 1799335860.123457
+}
+
+test "a logger's marks for no value are lost readings" {
+  expect with_cell(
+    each("", " ", "NaN", "-nan", "-Inf", "9.9E37", "2e9", "1.7e308"),
+    row => row.reading(1),
+  ) is none
+}
+
+test "a cell that can't be used is refused, with its line and column" {
+  expect with_cell("3O.1", row => row.reading(1)) fails Error {
+    line: 2,
+    message: "x: expected a number or a blank, but found 3O.1",
+  }
+
+  // No float is so large.
+  expect with_cell("1e999", row => row.reading(1)) fails Error { line: 2, .. }
+  expect with_cell(each("", "NaN", "2e9"), row => row.number(1)) fails Error { line: 2, .. }
+  expect with_cell(each("", "-1", "1e-12"), row => row.limit(1)) fails Error { line: 2, .. }
+  expect with_cell(each("", "10:30", "2e12"), row => row.time(1)) fails Error { line: 2, .. }
+  expect with_cell(" ", row => Text(row.name(1))) fails Error {
+    line: 2,
+    message: "x: can't be blank",
+  }
+}
