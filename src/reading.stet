@@ -1,5 +1,5 @@
 // Reads each kind of input from CSV. Columns are found by name, and any others are passed over.
-import ./inputs { Channel, Limit, Point, Reading, Role }
+import ./inputs { Channel, Limit, Point, Reading, Role, Run, Sample, Zero }
 import ./sheet { Sheet }
 
 // The other files have a column for each channel beside these.
@@ -70,6 +70,58 @@ fn target(rows: Sheet, column: Int, channel: Channel) -> Reading? {
 
 fn split_names(cell: Str) -> List<Text> {
   cell.split(';').map(name => Text(name.trim())).filter(name => not name.is_empty())
+}
+
+// A new run starts wherever the run's name or the configuration changes.
+pub fn read_runs(text: Str, channels: [Channel]) -> List<Run> fails sheet.Error {
+  var rows = Sheet(text)
+  name = rows.column("run")
+  configuration = rows.column("configuration")
+  time = rows.column("time")
+  columns = channel_columns(rows, channels, _ => true)
+
+  var runs = List<Run>()
+  while rows.next() {
+    continues = runs.last() is some(last)
+      and last.name == rows.cell(name)
+      and last.configuration == rows.cell(configuration)
+    if not continues {
+      runs.push(Run { name: rows.name(name), configuration: rows.name(configuration), samples: [] })
+    }
+
+    runs[runs.size - 1].samples.push(Sample {
+      time: rows.time(time),
+      readings: readings(rows, columns),
+    })
+  }
+
+  runs
+}
+
+pub fn read_zeros(text: Str, channels: [Channel]) -> List<Zero> fails sheet.Error {
+  var rows = Sheet(text)
+  time = rows.column("time")
+  configuration = rows.column("configuration")
+  columns = channel_columns(rows, channels, channel => channel.drift_limit is not none)
+
+  var zeros = List<Zero>()
+  while rows.next() {
+    zeros.push(Zero {
+      time: rows.time(time),
+      configuration: if rows.cell(configuration).is_empty() {
+        none
+      } else {
+        Text(rows.cell(configuration))
+      },
+      readings: readings(rows, columns),
+    })
+  }
+
+  zeros
+}
+
+fn readings(rows: Sheet, columns: [Int?]) -> List<Reading?> {
+  columns.map(column => rows.reading(try column))
 }
 
 // Returns each channel's column, which is none if it isn't there and isn't required.

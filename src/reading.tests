@@ -1,4 +1,4 @@
-import ./fixtures { channels, point }
+import ./fixtures { channels, dwell, point, run }
 
 const channels_header = "channel,role,low,high,tolerance,drift_limit,repeat_limit\n"
 
@@ -50,5 +50,43 @@ test "a plan has a target for each set channel, and no other" {
   ) fails sheet.Error {
     line: 3,
     message: "lift: a channel can only have a target if its role is set",
+  }
+}
+
+test "samples are split into runs by name and by configuration" {
+  text = """
+    time,run,configuration,speed,alpha,lift,operator
+    10,1,clean,30,2,5,Ann
+    11,1,clean,30,2,,Ann
+    12,1,flaps,30,2,7,Ann
+    13,2,flaps,30,2,8,Ann
+    """
+  expect read_runs(text, channels) == [
+    run("1", dwell(10, 2, [5, none])),
+    run("1", dwell(12, 2, [7]), "flaps"),
+    run("2", dwell(13, 2, [8]), "flaps"),
+  ]
+}
+
+test "a sample needs every channel's column, and a configuration" {
+  expect read_runs("time,run,configuration,speed,alpha\n", channels) fails sheet.Error {
+    message: "there's no column named lift",
+    ..,
+  }
+
+  expect read_runs(
+    "time,run,configuration,speed,alpha,lift\n1,1,clean,30,2,5\n2,1,,30,2,5\n",
+    channels,
+  ) fails sheet.Error { line: 3, message: "configuration: can't be blank" }
+}
+
+test "zeros need a column only for the channels whose drift is checked" {
+  expect read_zeros("time,configuration,lift\n5,clean,0.1\n9,,\n", channels) == [
+    Zero { time: 5, configuration: "clean", readings: [none, none, 0.1] },
+    Zero { time: 9, readings: [none, none, none] },
+  ]
+  expect read_zeros("time,configuration,speed\n", channels) fails sheet.Error {
+    message: "there's no column named lift",
+    ..,
   }
 }
