@@ -1,5 +1,5 @@
 // A campaign is all the inputs together, once they're known to fit each other.
-import ./inputs { Channel, Criteria, Point, Run, Sample, Time, Zero }
+import ./inputs { Channel, Criteria, Point, Run, Sample, Time, Zero, seconds }
 
 pub type Campaign {
   pub readonly criteria: Criteria,
@@ -51,8 +51,6 @@ Problem is Shown {
     }
   }
 }
-
-fn seconds(time: Time) -> Text { "{time.text().without_trailing_zeros()} s" }
 
 // Runs and zeros may come in any order, and the campaign has them in order of time.
 pub fn Campaign.new(

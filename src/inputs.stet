@@ -12,6 +12,8 @@ pub type Limit = Quantity where 0 <= it <= 1_000_000_000
 pub type Seconds = Decimal(6)
 pub type Time = Seconds where -1_000_000_000_000 <= it <= 1_000_000_000_000
 
+pub fn seconds(time: Time) -> Text { "{time.text().without_trailing_zeros()} s" }
+
 pub type SampleCount = Int where it >= 1
 pub type MaxGap = Seconds where it > 0
 

@@ -1,0 +1,72 @@
+import ./assessment { assess }
+import ./fixtures { campaign_of, dwell, point, run, zero }
+import ./inputs { Run, Zero }
+
+const good_zeros: List<Zero> = [zero(0, 0), zero(99, 0)]
+const steady_run = run("1", dwell(10, 2, [5, 5, 5]))
+
+// The details of the last of some listings of an angle of 2.
+fn details_of(
+  take runs: List<Run>,
+  take given: List<Zero> = good_zeros,
+  listings: Size = 1,
+) -> Text {
+  campaign = campaign_of(List.filled_by(listings, at => point("{at}", 2)), runs, given)
+  details(campaign, verdicts.judge(campaign, listings - 1))
+}
+
+test "a report has the verdicts, the totals and the repeats" {
+  campaign =
+    campaign_of([point("A", 2), point("B", -2.5), point("C", 2, "flaps")], [steady_run], good_zeros)
+  expect text(campaign, assess(campaign)) == """
+    Point  Configuration  Status    Details
+    A      clean          accepted  run 1, 10 s to 12 s, 3 samples
+    B      clean          missing   never on target
+    C      flaps          missing   no run to use in this configuration
+
+    1 accepted, 0 doubtful, 2 missing.
+
+    Repeat in clean:
+      B  speed 30, alpha -2.5  missing
+
+    Repeat in flaps:
+      C  speed 30, alpha 2  missing
+
+    """
+}
+
+test "a report says when there's nothing to repeat" {
+  campaign = campaign_of([point("A", 2)], [steady_run], good_zeros)
+  expect text(campaign, assess(campaign)).ends_with("0 missing.\n\nNothing to repeat.\n")
+}
+
+test "a name can't control the terminal" {
+  campaign = campaign_of([point("\u{1b}[2J", 2, "\u{1b}[2J")], [], [])
+  expect not text(campaign, assess(campaign)).contains("\u{1b}")
+}
+
+test "each fault in the zeros is explained" {
+  at_fault = "run 1, 10 s to 12 s: "
+  expect details_of([steady_run], [zero(20, 0)])
+    == at_fault + "no opening zero in this configuration"
+  expect details_of([steady_run], [zero(0, 0)])
+    == at_fault + "no closing zero in this configuration"
+  expect details_of([steady_run], [zero(0, 0), zero(10.5, 0)])
+    == at_fault + "the zero at 10.5 s falls inside it, so check the clocks"
+  expect details_of([steady_run], [zero(0, 0), zero(20, none)])
+    == at_fault + "lift is blank or out of range in the zero at 20 s"
+  expect details_of([steady_run], [zero(0, 0.1), zero(20, -0.6)])
+    == at_fault + "lift zero drifted by -0.7 (limit 0.5) from 0 s to 20 s"
+}
+
+test "a disagreement names both measurements" {
+  expect details_of([steady_run, run("2", dwell(20, 2, [8, 8, 8]))])
+    == "lift is 3 higher (limit 2) in run 2, 20 s to 22 s, than in run 1, 10 s to 12 s"
+}
+
+test "each shortfall is explained" {
+  expect details_of([run("1", dwell(10, 2, [5, 5, 9]))]) == "steady for only 2 of 3 samples"
+  expect details_of([run("1", dwell(10, 2, [500, 500, 500]))])
+    == "steady for only 0 of 3 samples; blank or out of range: lift"
+  expect details_of([steady_run], listings: 2) == "a planned repeat, with 1 of 2 visits made"
+}
