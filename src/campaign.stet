@@ -19,6 +19,17 @@ pub spec fn times_rise(samples: [Sample]) -> Bool {
   }
 }
 
+// Each sample of `runs` is in one of `others` that has the same configuration.
+pub spec fn all_found_in(runs: [Run], others: [Run]) -> Bool {
+  every run in runs {
+    every sample in run.samples {
+      any other in others {
+        other.configuration == run.configuration and other.samples.has(sample)
+      }
+    }
+  }
+}
+
 pub type Problem =
   | no_set_channel
   | duplicate_channel(channel: Text)
@@ -60,6 +71,11 @@ pub fn Campaign.new(
   take runs: List<Run>,
   take zeros: List<Zero>,
 ) -> Campaign fails Problem {
+  // Joining runs loses no sample, and never moves one to another configuration.
+  claim if succeeds {
+    all_found_in(result.runs, old runs) and all_found_in(old runs, result.runs)
+  }
+
   check_channels(channels)
   check_plan(plan, channels)
   for run in runs { check_run(run, channels) }
@@ -119,10 +135,16 @@ fn into_timeline(take runs: List<Run>) -> List<Run> fails Problem {
     every run in result { times_rise(run.samples) }
   }
 
+  claim if succeeds {
+    all_found_in(result, old runs) and all_found_in(old runs, result)
+  }
+
   runs.sort_by(run => run.samples[0].time)
+  spec sorted = runs
 
   var timeline = List<Run>()
-  for run in take runs {
+  for at, run in take runs {
+    invariant all_found_in(timeline, sorted[..at]) and all_found_in(sorted[..at], timeline)
     invariant every placed in timeline { times_rise(placed.samples) }
 
     if edit timeline.last() is some(previous) {
