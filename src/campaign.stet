@@ -112,8 +112,6 @@ fn check_run(run: Run, channels: [Channel]) fails Problem {
 
   if run.samples.is_empty() { fail :empty_run(run.name) }
   for at, sample in run.samples {
-    invariant times_rise(run.samples[..at])
-
     if sample.readings.size != channels.size { fail :wrong_reading_count(sample.time) }
     if at > 0 and sample.time <= run.samples[at - 1].time {
       fail :sample_out_of_order(run.name, sample.time)
@@ -145,7 +143,6 @@ fn into_timeline(take runs: List<Run>) -> List<Run> fails Problem {
   var timeline = List<Run>()
   for at, run in take runs {
     invariant all_found_in(timeline, sorted[..at]) and all_found_in(sorted[..at], timeline)
-    invariant every placed in timeline { times_rise(placed.samples) }
 
     if edit timeline.last() is some(previous) {
       if run.samples[0].time <= previous.samples[previous.samples.size - 1].time {

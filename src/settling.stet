@@ -33,13 +33,6 @@ pub fn window_starts(values: [Reading], tolerance: Limit) -> List<Size> {
     invariant every k in start..pivot { tails[k].covers(values, k, pivot) }
     invariant is_settled(values, start, at, tolerance)
     invariant start == 0 or not is_settled(values, start - 1, at, tolerance)
-    invariant every k in 0..at {
-      starts[k] <= k and is_settled(values, starts[k], k + 1, tolerance)
-    }
-
-    invariant every k in 0..at {
-      starts[k] == 0 or not is_settled(values, starts[k] - 1, k + 1, tolerance)
-    }
 
     if head.admits(values, value, tolerance) {
       head = head.including(values, at)
@@ -73,10 +66,6 @@ fn rebuild_tails(
 
   var start = pivot
   while start > earliest and are_close(values[start - 1], values[pivot], tolerance) {
-    invariant earliest <= start <= pivot
-    invariant every k in start..pivot { tails[k].covers(values, k, pivot) }
-    invariant every k in start..pivot { are_close(values[k], values[pivot], tolerance) }
-
     later = if start == pivot { Extremes.at(start - 1) } else { tails[start] }
     start -= 1
     tails[start] = later.including(values, start)

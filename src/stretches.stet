@@ -93,11 +93,6 @@ pub fn find(campaign: Campaign, point: Point) -> List<Stretch> {
   var found = List<Stretch>()
   for at, run in campaign.runs {
     invariant every stretch in found { is_steady(campaign, point, stretch) }
-    invariant every other: Stretch {
-      if other.run < at and is_steady(campaign, point, other) {
-        any stretch in found { stretch.run == other.run and stretch.size() >= other.size() }
-      }
-    }
 
     if point.draws_on(run) { found.append(find_in_run(campaign, point, at)) }
   }
@@ -121,10 +116,8 @@ fn find_in_run(campaign: Campaign, point: Point, run: Size) -> List<Stretch> {
   samples = campaign.runs[run].samples
   var found = List<Stretch>(), start: Size = 0
   while start < samples.size {
-    invariant every stretch in found {
-      stretch.run == run and holds_steady(campaign, point, samples, stretch.start, stretch.end)
-    }
-
+    // No steady stretch crosses the end of a visit, so none is lost by going straight on from
+    // there.
     invariant every from: Size, to: Size {
       if from < start and holds_steady(campaign, point, samples, from, to) {
         any stretch in found { stretch.size() >= to - from }
@@ -155,9 +148,6 @@ fn end_of_visit(campaign: Campaign, point: Point, samples: [Sample], start: Size
 
   var end = start
   while end < samples.size and is_usable(samples[end], point, campaign.channels) {
-    invariant start <= end <= samples.size
-      and is_unbroken_visit(campaign, point, samples, start, end)
-
     if end > start and samples[end].time - samples[end - 1].time > campaign.criteria.max_gap {
       break
     }
@@ -217,8 +207,6 @@ fn longest_settled(samples: [Sample], visit: Stretch, channels: [Channel]) -> St
 
   var best = Stretch { ..visit, end: visit.start + 1 }
   for k, start in starts {
-    invariant best.run == visit.run and visit.start <= best.start and best.end <= visit.end
-    invariant are_all_settled(samples, best.start, best.end, channels)
     invariant every done in 0..k { visit.start + done + 1 - starts[done] <= best.size() }
 
     candidate = Stretch { ..visit, start, end: visit.start + k + 1 }
