@@ -29,3 +29,28 @@ SPEC.md leaves these open. Each has the answer that the program gives today.
 5. A steady stretch is never overlooked, so no tunnel time goes on a point that we already have.
 6. Every point that isn't accepted is on the list of repeats once, under its own configuration, and
    no accepted point is.
+
+## Other rules that a user would notice
+- A difference that's exactly at a tolerance or a limit is allowed.
+- Numbers are exact decimals within ±1e9. Readings, ranges, targets and means are rounded to 9
+  places, and times to a microsecond. A tolerance or a limit with more places is refused.
+- A reading that's blank, NaN, infinite or beyond ±1e9 is lost, which breaks a stretch. Any other
+  text where a number belongs is refused.
+- If a spell on target settles at two levels, only the longer stretch is used, or the later in a tie.
+- Two stretches in one run are separate visits only if the tunnel was off target between them for
+  the required number of samples in a row.
+- Listings of one condition share their stretches, and the earlier listings are satisfied first.
+  A later one is missing if there were too few visits, and doubtful if too few were valid.
+- Points with different targets are judged apart, so if their tolerances overlap, one stretch can
+  serve both.
+- A zero may share its time with a stretch's first or last sample. One that's timed inside a stretch
+  makes it invalid, and so does a blank or out-of-range zero reading on a channel with a drift limit.
+- A channel with no drift limit has no zero subtracted when repeats are compared.
+- A point that's doubtful for its zeros shows the fault of its latest invalid stretch.
+- Names are matched exactly, apart from spaces around them. A channel can't be named `point`,
+  `configuration`, `ignore_runs`, `run` or `time`. A name in `ignore_runs` needn't match a run.
+- Runs, files and zeros may come in any order, but a run's times have to rise. Neighboring pieces
+  with the same run name and configuration are one run, even across files.
+- These are refused: runs that overlap in time, two zeros at one time, two points or channels with
+  one name, an empty plan, an empty range, no set channel, and a target for a measured channel.
+- Configurations to repeat come in the order of their first such point in the plan.
