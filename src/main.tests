@@ -21,10 +21,28 @@ fn with_example(scene: fn()) {
   )
 }
 
-fn tunnel(sample_files: Str) -> CommandResult {
-  run_command(
-    "--channels channels --plan plan --zeros zeros --required-samples 5 --max-gap 1.5 {sample_files}"
-  )
+const files = "--channels channels --plan plan --zeros zeros"
+
+fn tunnel(
+  sample_files: Str,
+  criteria: Str = "--required-samples 5 --max-gap 1.5",
+) -> CommandResult {
+  run_command("{files} {criteria} {sample_files}")
+}
+
+// Plans only the point P, and records it as steady at these times, between zeros that hold.
+fn record_one_point(times: [Str]) {
+  write_file("plan", "point,configuration,speed,alpha\nP,clean,30,0\n")
+  write_zeros("0,clean,0,0\n99,clean,0,0\n")
+  rows = times.map(time => "1,clean,{time},30,0,5,1\n").join("")
+  write_file("samples", "run,configuration,time,speed,alpha,lift,drag\n{rows}")
+}
+
+fn write_zeros(rows: Str) { write_file("zeros", "time,configuration,lift,drag\n{rows}") }
+
+// The exit code, and the first point's status and details.
+fn first_verdict(outcome: CommandResult) -> (Int, Text) {
+  (outcome.exit_code, outcome.stdout.lines()[1].words().list()[2..].join(" "))
 }
 
 fn refusal(message: Str) -> CommandResult {
@@ -51,6 +69,76 @@ test "the exit code is 0 when nothing needs repeating" with scenarios {
     write_file("plan", "point,configuration,speed,alpha,ignore_runs\nC3,clean,30,8,1\n")
     outcome = tunnel("samples")
     expect outcome.exit_code == 0 and outcome.stdout.ends_with("Nothing to repeat.\n")
+  })
+}
+
+test "one doubtful point, or one missing point, is enough for an exit code of 1" with scenarios {
+  with_example(() => {
+    (alpha, totals) = each((8, "1 doubtful, 0 missing"), (16, "0 doubtful, 1 missing"))
+    write_file("plan", "point,configuration,speed,alpha\nA,clean,30,4\nB,clean,30,{alpha}\n")
+    outcome = tunnel("samples")
+    expect outcome.exit_code == 1 and outcome.stdout.contains("\n1 accepted, {totals}.\n")
+  })
+}
+
+test "the exit code is 3 when the report can't be written" with scenarios {
+  with_example(() => {
+    command = scenarios.start_command(
+      "{files} --required-samples 5 --max-gap 1.5 samples",
+      has_piped_output: true,
+    )
+    command.close_output()
+    expect command.wait_for_exit(10s) == 3
+    expect command.stderr().starts_with("tunnel: the report is incomplete: ")
+  })
+}
+
+test "a hole longer than --max-gap breaks a stretch" with scenarios {
+  with_example(() => {
+    record_one_point(["10", "11", "13.5", "14"])
+    expect first_verdict(tunnel("samples", "--required-samples 4 --max-gap 2.5"))
+      == (0, "accepted run 1, 10 s to 14 s, 4 samples")
+    expect first_verdict(tunnel("samples", "--required-samples 4 --max-gap 2.499999"))
+      == (1, "missing steady for only 2 of 4 samples")
+  })
+}
+
+test "a stretch needs --required-samples" with scenarios {
+  with_example(() => {
+    record_one_point(["10", "11", "12"])
+    expect first_verdict(tunnel("samples", "--required-samples 3 --max-gap 1"))
+      == (0, "accepted run 1, 10 s to 12 s, 3 samples")
+    expect first_verdict(tunnel("samples", "--required-samples 4 --max-gap 1"))
+      == (1, "missing steady for only 3 of 4 samples")
+  })
+}
+
+test "criteria that are left out or make no sense are refused" with scenarios {
+  with_example(() => {
+    (criteria, at_fault) = each(
+      ("--required-samples 5", "--max-gap"),
+      ("--max-gap 1.5", "--required-samples"),
+      ("--required-samples 0 --max-gap 1.5", "--required-samples"),
+      ("--required-samples 5 --max-gap 0", "--max-gap"),
+      ("--required-samples 5 --max-gap 1.4999999", "--max-gap"),
+    )
+    outcome = tunnel("samples", criteria)
+    expect outcome.exit_code == 2 and outcome.stdout.is_empty()
+    expect outcome.stderr.lines()[0].contains(at_fault)
+  })
+}
+
+// In each case the first and the last zero agree, so losing the one between would accept the point.
+test "a zero with blank cells still counts" with scenarios {
+  with_example(() => {
+    record_one_point(["10", "11", "12", "13", "14"])
+    (zero, fault) = each(
+      ("20,,9,0", "lift zero drifted by 9 (limit 0.5) from 0 s to 20 s"),
+      ("20,clean,,", "lift is blank or out of range in the zero at 20 s"),
+      ("20,,,", "lift is blank or out of range in the zero at 20 s"),
+    )
+    write_zeros("0,clean,0,0\n{zero}\n99,clean,0,0\n")
+    expect first_verdict(tunnel("samples")) == (1, "doubtful run 1, 10 s to 14 s: {fault}")
   })
 }
 
