@@ -8,10 +8,30 @@ pub type Campaign {
   pub readonly runs: List<Run>,
   pub readonly zeros: List<Zero>,
 }
-  claim every run in @runs { times_rise(run.samples) }
+  claim is_timeline(@runs)
   claim every later in 0..@zeros.size {
-    every earlier in 0..later { @zeros[earlier].time <= @zeros[later].time }
+    every earlier in 0..later { @zeros[earlier].time < @zeros[later].time }
   }
+
+// Time rises through each run and from one run to the next, so no sample is there twice, and
+// neighbors in a run had no sample between them. No run is left in pieces, to cut a stretch short.
+pub spec fn is_timeline(runs: [Run]) -> Bool {
+  (every run in runs { run.samples.size > 0 and times_rise(run.samples) })
+    and (every later in 0..runs.size {
+      every earlier in 0..later { ends_before(runs[earlier], runs[later]) }
+    })
+    and every at in 1..runs.size { not are_one_run(runs[at - 1], runs[at]) }
+}
+
+spec fn ends_before(earlier: Run, later: Run) -> Bool {
+  earlier.samples.last() is some(end)
+    and later.samples.first() is some(start)
+    and end.time < start.time
+}
+
+spec fn are_one_run(a: Run, b: Run) -> Bool {
+  a.name == b.name and a.configuration == b.configuration
+}
 
 pub spec fn times_rise(samples: [Sample]) -> Bool {
   every later in 0..samples.size {
@@ -19,13 +39,11 @@ pub spec fn times_rise(samples: [Sample]) -> Bool {
   }
 }
 
-// Each sample of `runs` is in one of `others` that has the same configuration.
+// Each sample of `runs` is in one of `others` that has the same name and configuration.
 pub spec fn all_found_in(runs: [Run], others: [Run]) -> Bool {
   every run in runs {
     every sample in run.samples {
-      any other in others {
-        other.configuration == run.configuration and other.samples.has(sample)
-      }
+      any other in others { are_one_run(other, run) and other.samples.has(sample) }
     }
   }
 }
@@ -71,7 +89,14 @@ pub fn Campaign.new(
   take runs: List<Run>,
   take zeros: List<Zero>,
 ) -> Campaign fails Problem {
-  // Joining runs loses no sample, and never moves one to another configuration.
+  claim if succeeds {
+    result.criteria == criteria and result.channels == old channels and result.plan == old plan
+  }
+
+  // No zero is lost, changed or made up. A lost one could hide a drift.
+  claim if succeeds { is_permutation(result.zeros, old zeros) }
+
+  // Joining runs loses no sample, and never moves one to another run or configuration.
   claim if succeeds {
     all_found_in(result.runs, old runs) and all_found_in(old runs, result.runs)
   }
@@ -108,7 +133,7 @@ fn check_plan(plan: [Point], channels: [Channel]) fails Problem {
 
 // A sample that was logged twice would count twice towards a stretch, so times have to rise.
 fn check_run(run: Run, channels: [Channel]) fails Problem {
-  claim if succeeds { times_rise(run.samples) }
+  claim if succeeds { run.samples.size > 0 and times_rise(run.samples) }
 
   if run.samples.is_empty() { fail :empty_run(run.name) }
   for at, sample in run.samples {
@@ -128,11 +153,8 @@ fn check_zeros(zeros: [Zero], channels: [Channel]) fails Problem {
 
 // Puts runs in order of time, and joins the pieces of one that a logger split over several files.
 fn into_timeline(take runs: List<Run>) -> List<Run> fails Problem {
-  proved require every run in runs { times_rise(run.samples) }
-  claim if succeeds {
-    every run in result { times_rise(run.samples) }
-  }
-
+  proved require every run in runs { run.samples.size > 0 and times_rise(run.samples) }
+  claim if succeeds { is_timeline(result) }
   claim if succeeds {
     all_found_in(result, old runs) and all_found_in(old runs, result)
   }
@@ -142,6 +164,7 @@ fn into_timeline(take runs: List<Run>) -> List<Run> fails Problem {
 
   var timeline = List<Run>()
   for at, run in take runs {
+    invariant is_timeline(timeline)
     invariant all_found_in(timeline, sorted[..at]) and all_found_in(sorted[..at], timeline)
 
     if edit timeline.last() is some(previous) {

@@ -13,6 +13,16 @@ test "runs and zeros are put in order of time" {
   expect made.zeros == [zero(5, 0), zero(30, 0)]
 }
 
+test "a zero is kept even if it's blank, or for a configuration that isn't planned" {
+  zeros: List<Zero> = [
+    zero(1, 0),
+    Zero { time: 2, readings: [none, none, none] },
+    zero(3, 0),
+    zero(4, 0, "unplanned"),
+  ]
+  expect campaign_of([point("P", 0)], [], zeros).zeros == zeros
+}
+
 test "the pieces of a run are joined, unless the configuration changed" {
   made = with_runs([
     run("1", dwell(12, 0, [3])),
