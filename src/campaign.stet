@@ -48,6 +48,56 @@ pub spec fn all_found_in(runs: [Run], others: [Run]) -> Bool {
   }
 }
 
+// The inputs that NOTES.md doesn't list as refused.
+pub spec fn fit_together(channels: [Channel], plan: [Point], runs: [Run], zeros: [Zero]) -> Bool {
+  are_sound_channels(channels)
+    and is_sound_plan(plan, channels)
+    and (every run in runs { is_sound_run(run, channels) })
+    and never_overlap(runs)
+    and are_sound_zeros(zeros, channels)
+}
+
+spec fn are_sound_channels(channels: [Channel]) -> Bool {
+  (any channel in channels { channel.role == :set })
+    and (every channel in channels { channel.low < channel.high })
+    and every j in 0..channels.size {
+      every i in 0..j { channels[i].name != channels[j].name }
+    }
+}
+
+spec fn is_sound_plan(plan: [Point], channels: [Channel]) -> Bool {
+  plan.size > 0
+    and (every point in plan { has_its_targets(point, channels) })
+    and every j in 0..plan.size {
+      every i in 0..j { plan[i].name != plan[j].name }
+    }
+}
+
+spec fn has_its_targets(point: Point, channels: [Channel]) -> Bool {
+  point.targets.size == channels.size
+    and every at, channel in channels { (point.targets[at] is not none) == (channel.role == :set) }
+}
+
+spec fn is_sound_run(run: Run, channels: [Channel]) -> Bool {
+  run.samples.size > 0
+    and times_rise(run.samples)
+    and every sample in run.samples { sample.readings.size == channels.size }
+}
+
+spec fn never_overlap(runs: [Run]) -> Bool {
+  every j in 0..runs.size {
+    every i in 0..j {
+      ends_before(runs[i], runs[j]) or ends_before(runs[j], runs[i])
+    }
+  }
+}
+
+spec fn are_sound_zeros(zeros: [Zero], channels: [Channel]) -> Bool {
+  (every zero in zeros { zero.readings.size == channels.size }) and every j in 0..zeros.size {
+    every i in 0..j { zeros[i].time != zeros[j].time }
+  }
+}
+
 pub type Problem =
   | no_set_channel
   | duplicate_channel(channel: Text)
@@ -89,6 +139,7 @@ pub fn Campaign.new(
   take runs: List<Run>,
   take zeros: List<Zero>,
 ) -> Campaign fails Problem {
+  claim succeeds == fit_together(old channels, old plan, old runs, old zeros)
   claim if succeeds {
     result.criteria == criteria and result.channels == old channels and result.plan == old plan
   }
@@ -110,6 +161,8 @@ pub fn Campaign.new(
 }
 
 fn check_channels(channels: [Channel]) fails Problem {
+  claim succeeds == are_sound_channels(channels)
+
   if not channels.any(channel => channel.role == :set) { fail :no_set_channel }
   var names = Set<Text>()
   for channel in channels {
@@ -119,6 +172,8 @@ fn check_channels(channels: [Channel]) fails Problem {
 }
 
 fn check_plan(plan: [Point], channels: [Channel]) fails Problem {
+  claim succeeds == is_sound_plan(plan, channels)
+
   // With nothing planned, "nothing to repeat" would be a false comfort.
   if plan.is_empty() { fail :empty_plan }
 
@@ -133,7 +188,7 @@ fn check_plan(plan: [Point], channels: [Channel]) fails Problem {
 
 // A sample that was logged twice would count twice towards a stretch, so times have to rise.
 fn check_run(run: Run, channels: [Channel]) fails Problem {
-  claim if succeeds { run.samples.size > 0 and times_rise(run.samples) }
+  claim succeeds == is_sound_run(run, channels)
 
   if run.samples.is_empty() { fail :empty_run(run.name) }
   for at, sample in run.samples {
@@ -145,6 +200,12 @@ fn check_run(run: Run, channels: [Channel]) fails Problem {
 }
 
 fn check_zeros(zeros: [Zero], channels: [Channel]) fails Problem {
+  proved require every later in 0..zeros.size {
+    every earlier in 0..later { zeros[earlier].time <= zeros[later].time }
+  }
+
+  claim succeeds == are_sound_zeros(zeros, channels)
+
   for at, zero in zeros {
     if zero.readings.size != channels.size { fail :wrong_reading_count(zero.time) }
     if at > 0 and zero.time <= zeros[at - 1].time { fail :duplicate_zero(zero.time) }
@@ -154,6 +215,7 @@ fn check_zeros(zeros: [Zero], channels: [Channel]) fails Problem {
 // Puts runs in order of time, and joins the pieces of one that a logger split over several files.
 fn into_timeline(take runs: List<Run>) -> List<Run> fails Problem {
   proved require every run in runs { run.samples.size > 0 and times_rise(run.samples) }
+  claim succeeds == never_overlap(old runs)
   claim if succeeds { is_timeline(result) }
   claim if succeeds {
     all_found_in(result, old runs) and all_found_in(old runs, result)
@@ -165,6 +227,14 @@ fn into_timeline(take runs: List<Run>) -> List<Run> fails Problem {
   var timeline = List<Run>()
   for at, run in take runs {
     invariant is_timeline(timeline)
+    invariant every j in 0..at {
+      every i in 0..j { ends_before(sorted[i], sorted[j]) }
+    }
+
+    invariant if at > 0 {
+      timeline.last()?.samples.last() == sorted[at - 1].samples.last()
+    }
+
     invariant all_found_in(timeline, sorted[..at]) and all_found_in(sorted[..at], timeline)
 
     if edit timeline.last() is some(previous) {

@@ -75,3 +75,18 @@ test "malformed runs and zeros are refused" {
   expect campaign_of(plan, [], [Zero { time: 7, readings: [] }]) fails :wrong_reading_count(7)
   expect campaign_of(plan, [], [zero(7, 0), zero(7, 1)]) fails :duplicate_zero(7)
 }
+
+fn message(problem: Problem) -> Text { problem.text() }
+
+test message {
+  :no_set_channel                => "no channel has the role set, so nothing tells one point from another"
+  :duplicate_channel("lift")     => "two channels are named lift"
+  :empty_range("lift")           => "channel lift: low has to be below high"
+  :empty_plan                    => "the plan has no points"
+  :duplicate_point("P")          => "two points are named P"
+  :wrong_targets("P")            => "point P needs a target for each set channel, and no other"
+  :empty_run("1")                => "run 1 has no samples"
+  :wrong_reading_count(7)        => "the readings at 7 s don't match the channels"
+  :sample_out_of_order("1", 7.5) => "run 1: the sample at 7.5 s isn't later than the one before it"
+  :duplicate_zero(7)             => "two zeros were read at 7 s"
+}

@@ -79,20 +79,67 @@ spec fn has_settled(samples: [Sample], start: Int, end: Int, at: Int, channel: C
   }
 }
 
+// The one stretch that a visit gives: its longest that's steady, and of those the latest.
+pub spec fn is_best(campaign: Campaign, point: Point, stretch: Stretch) -> Bool {
+  is_steady(campaign, point, stretch) and every other: Stretch {
+    if is_steady(campaign, point, other) and share_a_visit(campaign, point, stretch, other) {
+      is_as_good(stretch, other.start, other.end)
+    }
+  }
+}
+
+spec fn stands_for(campaign: Campaign, point: Point, stretch: Stretch, other: Stretch) -> Bool {
+  share_a_visit(campaign, point, stretch, other) and is_as_good(stretch, other.start, other.end)
+}
+
+spec fn share_a_visit(campaign: Campaign, point: Point, a: Stretch, b: Stretch) -> Bool {
+  run = campaign.runs.get(a.run) else return false
+  a.run == b.run
+    and max(a.end, b.end) <= run.samples.size
+    and is_unbroken_visit(campaign, point, run.samples, min(a.start, b.start), max(a.end, b.end))
+}
+
+spec fn is_as_good(stretch: Stretch, start: Int, end: Int) -> Bool {
+  stretch.end - stretch.start > end - start
+    or stretch.end - stretch.start == end - start and stretch.start >= start
+}
+
+// In order of time, with no sample in two of them.
+pub spec fn are_in_order(found: [Stretch]) -> Bool {
+  every j in 0..found.size {
+    every i in 0..j { comes_before(found[i], found[j]) }
+  }
+}
+
+pub spec fn comes_before(a: Stretch, b: Stretch) -> Bool {
+  a.run < b.run or a.run == b.run and a.end <= b.start
+}
+
 // Returns the stretch of each visit to the point, however short, in order of time.
 pub fn find(campaign: Campaign, point: Point) -> List<Stretch> {
-  claim every stretch in result { is_steady(campaign, point, stretch) }
+  claim every stretch in result { is_best(campaign, point, stretch) }
+  claim every stretch: Stretch {
+    if is_best(campaign, point, stretch) { result.has(stretch) }
+  }
 
-  // No steady stretch is overlooked: its run gives one that's at least as long.
+  claim are_in_order(result)
+
+  // No steady stretch is overlooked: its visit gives one that's at least as long.
   claim every other: Stretch {
     if is_steady(campaign, point, other) {
-      any stretch in result { stretch.run == other.run and stretch.size() >= other.size() }
+      any stretch in result { stands_for(campaign, point, stretch, other) }
     }
   }
 
   var found = List<Stretch>()
   for at, run in campaign.runs {
-    invariant every stretch in found { is_steady(campaign, point, stretch) }
+    invariant every stretch in found { stretch.run < at and is_best(campaign, point, stretch) }
+    invariant are_in_order(found)
+    invariant every other: Stretch {
+      if other.run < at and is_steady(campaign, point, other) {
+        any stretch in found { stands_for(campaign, point, stretch, other) }
+      }
+    }
 
     if point.draws_on(run) { found.append(find_in_run(campaign, point, at)) }
   }
@@ -102,14 +149,12 @@ pub fn find(campaign: Campaign, point: Point) -> List<Stretch> {
 
 fn find_in_run(campaign: Campaign, point: Point, run: Size) -> List<Stretch> {
   require run < campaign.runs.size
-  spec recorded = campaign.runs[run].samples
-  claim every stretch in result {
-    stretch.run == run and holds_steady(campaign, point, recorded, stretch.start, stretch.end)
-  }
-
-  claim every from: Size, to: Size {
-    if holds_steady(campaign, point, recorded, from, to) {
-      any stretch in result { stretch.size() >= to - from }
+  proved require point.draws_on(campaign.runs[run])
+  claim every stretch in result { stretch.run == run and is_best(campaign, point, stretch) }
+  claim are_in_order(result)
+  claim every other: Stretch {
+    if other.run == run and is_steady(campaign, point, other) {
+      any stretch in result { stands_for(campaign, point, stretch, other) }
     }
   }
 
@@ -118,9 +163,18 @@ fn find_in_run(campaign: Campaign, point: Point, run: Size) -> List<Stretch> {
   while start < samples.size {
     // No steady stretch crosses the end of a visit, so none is lost by going straight on from
     // there.
-    invariant every from: Size, to: Size {
-      if from < start and holds_steady(campaign, point, samples, from, to) {
-        any stretch in found { stretch.size() >= to - from }
+    invariant start == 0
+      or start == samples.size
+      or not is_unbroken_visit(campaign, point, samples, start - 1, start + 1)
+    invariant start <= samples.size
+    invariant every stretch in found {
+      stretch.run == run and stretch.end <= start and is_best(campaign, point, stretch)
+    }
+
+    invariant are_in_order(found)
+    invariant every other: Stretch {
+      if other.run == run and other.start < start and is_steady(campaign, point, other) {
+        any stretch in found { stands_for(campaign, point, stretch, other) }
       }
     }
 
@@ -189,7 +243,7 @@ fn longest_settled(samples: [Sample], visit: Stretch, channels: [Channel]) -> St
   claim are_all_settled(samples, result.start, result.end, channels)
   claim every from: Size, to: Size {
     if visit.start <= from < to <= visit.end and are_all_settled(samples, from, to, channels) {
-      to - from <= result.size()
+      is_as_good(result, from, to)
     }
   }
 
@@ -207,7 +261,8 @@ fn longest_settled(samples: [Sample], visit: Stretch, channels: [Channel]) -> St
 
   var best = Stretch { ..visit, end: visit.start + 1 }
   for k, start in starts {
-    invariant every done in 0..k { visit.start + done + 1 - starts[done] <= best.size() }
+    invariant best.end <= visit.start + max(k, 1)
+    invariant every done in 0..k { is_as_good(best, starts[done], visit.start + done + 1) }
 
     candidate = Stretch { ..visit, start, end: visit.start + k + 1 }
     if candidate.size() >= best.size() { best = candidate }
