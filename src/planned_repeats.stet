@@ -1,11 +1,69 @@
 // A plan may list one condition several times, to test that it repeats. Each listing then needs a
 // visit of its own, or the repeat would be accepted without ever being run.
+part proofs/planned_repeats
+
 import ./campaign { Campaign }
 import ./inputs { Channel, Point, Sample }
-import ./stretches { Stretch, is_on_target }
+import ./stretches { Stretch, are_in_order, is_on_target, is_steady }
+
+// Which listing of its condition a point is, counting from 1.
+pub spec fn listing(plan: [Point], at: Int) -> Int {
+  point = plan.get(at) else return 0
+  plan[..at + 1].count(
+    other => other.configuration == point.configuration and other.targets == point.targets
+  )
+}
+
+// Each stretch is a visit of its own.
+pub spec fn are_separate(campaign: Campaign, point: Point, chosen: [Stretch]) -> Bool {
+  every j in 0..chosen.size {
+    every i in 0..j { is_return(campaign, point, chosen[i], chosen[j]) }
+  }
+}
+
+// `later` is in a later run, or else the tunnel was off target between the two for the required
+// number of samples in a row.
+spec fn is_return(campaign: Campaign, point: Point, earlier: Stretch, later: Stretch) -> Bool {
+  if earlier.run != later.run { return earlier.run < later.run }
+  run = campaign.runs.get(later.run) else return false
+  any end in earlier.end + campaign.criteria.required_samples..later.start + 1 {
+    was_off_target(campaign, point, run.samples, end - campaign.criteria.required_samples, end)
+  }
+}
+
+spec fn was_off_target(
+  campaign: Campaign,
+  point: Point,
+  samples: [Sample],
+  start: Int,
+  end: Int,
+) -> Bool {
+  0 <= start
+    and end <= samples.size
+    and every at in start..end { is_off_target(samples[at], point, campaign.channels) }
+}
+
+spec fn is_off_target(sample: Sample, point: Point, channels: [Channel]) -> Bool {
+  any at, channel in channels {
+    point.targets.get(at) is some(some(target))
+      and sample.readings.get(at) is some(some(reading))
+      and (reading < target - channel.tolerance or reading > target + channel.tolerance)
+  }
+}
+
+pub spec fn are_visits_among(
+  campaign: Campaign,
+  point: Point,
+  chosen: [Stretch],
+  found: [Stretch],
+) -> Bool {
+  are_separate(campaign, point, chosen) and every stretch in chosen { found.has(stretch) }
+}
 
 // The first listing of a condition needs one visit, the second needs two, and so on.
 pub fn visits_needed(plan: [Point], at: Size) -> Int {
+  claim result == listing(plan, at)
+
   point = plan[at]
   1 + plan[..at].count(earlier => {
     earlier.configuration == point.configuration and earlier.targets == point.targets
@@ -15,10 +73,27 @@ pub fn visits_needed(plan: [Point], at: Size) -> Int {
 // Counts stretches, which are in order of time, as one visit unless the tunnel really left the
 // point between them. A gust or a lost reading splits a stretch, but doesn't repeat the point.
 pub fn separate_visits(campaign: Campaign, point: Point, found: [Stretch]) -> Int {
+  proved require are_in_order(found)
+  proved require every stretch in found { is_steady(campaign, point, stretch) }
   claim 0 <= result <= found.size and (result == 0) == found.is_empty()
+
+  // That many separate visits can be chosen from the stretches, and no more.
+  claim any chosen: List<Stretch> {
+    are_visits_among(campaign, point, chosen, found) and chosen.size == result
+  } by {
+    arrivals_are_visits(campaign, point, found)
+  }
+
+  claim every chosen: List<Stretch> {
+    if are_visits_among(campaign, point, chosen, found) { chosen.size <= result }
+  } by {
+    no_more_than_arrivals(campaign, point, found, chosen)
+  }
 
   var visits = 0
   for at, stretch in found {
+    invariant visits == arrivals(campaign, point, found[..at]).size
+
     if at == 0 or left_between(campaign, point, found[at - 1], stretch) { visits += 1 }
   }
 
@@ -27,10 +102,29 @@ pub fn separate_visits(campaign: Campaign, point: Point, found: [Stretch]) -> In
 
 // Within one run, leaving takes as many samples in a row as a stretch does.
 fn left_between(campaign: Campaign, point: Point, earlier: Stretch, later: Stretch) -> Bool {
+  proved require stretches.comes_before(earlier, later)
+  claim result == is_return(campaign, point, earlier, later)
+
   if earlier.run != later.run { return true }
 
+  samples = campaign.runs[later.run].samples
   var away = 0
-  for sample in campaign.runs[later.run].samples[earlier.end..later.start] {
+  for done, sample in samples[earlier.end..later.start] {
+    invariant 0 <= away <= done and away < campaign.criteria.required_samples
+    invariant was_off_target(
+      campaign,
+      point,
+      samples,
+      earlier.end + done - away,
+      earlier.end + done,
+    )
+    invariant away == done
+      or not is_off_target(samples[earlier.end + done - away - 1], point, campaign.channels)
+    invariant every end in earlier.end + campaign.criteria.required_samples
+        ..earlier.end + done + 1 {
+      not was_off_target(campaign, point, samples, end - campaign.criteria.required_samples, end)
+    }
+
     away = if is_away(sample, point, campaign.channels) { away + 1 } else { 0 }
     if away >= campaign.criteria.required_samples { return true }
   }
@@ -40,6 +134,8 @@ fn left_between(campaign: Campaign, point: Point, earlier: Stretch, later: Stret
 
 // A blank reading doesn't show that the tunnel was anywhere else.
 fn is_away(sample: Sample, point: Point, channels: [Channel]) -> Bool {
+  claim result == is_off_target(sample, point, channels)
+
   for at, channel in channels {
     target = point.targets[at] else continue
     reading = sample.readings[at] else continue

@@ -4,7 +4,7 @@ import ./inputs { Point }
 import ./planned_repeats { separate_visits, visits_needed }
 import ./repeats { Disagreement }
 import ./shortfalls { Shortfall }
-import ./stretches { Stretch, is_steady }
+import ./stretches { Stretch, are_in_order, comes_before, is_steady }
 import ./zeros { Measurement }
 
 pub type Verdict = accepted(List<Measurement>) | doubtful(Doubt) | missing(Shortfall)
@@ -57,12 +57,18 @@ pub fn judge(campaign: Campaign, at: Size) -> Verdict {
   long_enough = found.filter(stretch => stretch.size() >= campaign.criteria.required_samples)
   if long_enough.is_empty() { return :missing(shortfalls.explain(campaign, point, found)) }
 
+  prove are_in_order(long_enough)
   needed = visits_needed(campaign.plan, at)
   visits = separate_visits(campaign, point, long_enough)
   if visits < needed { return :missing(:not_repeated(visits, needed)) }
 
   var valid = List<Measurement>(), latest_doubt: Doubt? = none
   for done, stretch in long_enough {
+    invariant every measurement in valid { long_enough[..done].has(measurement.stretch) }
+    invariant every j in 0..valid.size {
+      every i in 0..j { comes_before(valid[i].stretch, valid[j].stretch) }
+    }
+
     invariant every earlier in long_enough[..done] {
       if zeros.check(campaign, earlier) is :held(_) {
         any measurement in valid { measurement.stretch == earlier }
