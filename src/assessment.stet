@@ -1,7 +1,7 @@
 // The library's entry point: judges a whole plan, and lists what to repeat.
 import ./campaign { Campaign }
 import ./inputs { Point }
-import ./verdicts { Verdict, judge, justify }
+import ./verdicts { Verdict, is_deserved, judge, justify }
 
 pub data Assessment {
   verdicts: List<Verdict>,  // One for each point, in the plan's order.
@@ -14,6 +14,7 @@ pub data Group { configuration: Text, points: List<Size> }
 pub fn assess(campaign: Campaign) -> Assessment {
   claim result.verdicts.size == campaign.plan.size
   claim every at, verdict in result.verdicts { verdict == judge(campaign, at) }
+  claim every at, verdict in result.verdicts { is_deserved(campaign, at, verdict) }
   claim every at, verdict in result.verdicts {
     if verdict is :accepted(measurements) { justify(campaign, campaign.plan[at], measurements) }
   }

@@ -15,6 +15,14 @@ pub spec fn all_agree(campaign: Campaign, measurements: [Measurement]) -> Bool {
   every at in 0..campaign.channels.size { agree_on(campaign, measurements, at) }
 }
 
+pub spec fn agree(campaign: Campaign, a: Measurement, b: Measurement) -> Bool {
+  every at, channel in campaign.channels {
+    if channel.repeat_limit is some(limit) {
+      -limit.units <= level_units(campaign, a, at) - level_units(campaign, b, at) <= limit.units
+    }
+  }
+}
+
 spec fn agree_on(campaign: Campaign, measurements: [Measurement], at: Size) -> Bool {
   if campaign.channels.get(at)?.repeat_limit is some(limit) {
     every a in measurements {

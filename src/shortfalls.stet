@@ -12,6 +12,8 @@ pub type Shortfall =
 
 // `found` has the point's stretches, none of which is long enough.
 pub fn explain(campaign: Campaign, point: Point, found: [Stretch]) -> Shortfall {
+  claim result is not :not_repeated(_, _)
+
   var was_run = false, was_on_target = false, unreadable = Set<Size>()
   for run in campaign.runs {
     if not point.draws_on(run) { continue }

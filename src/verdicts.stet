@@ -1,10 +1,10 @@
 // Decides whether a planned point is accepted, doubtful or missing.
 import ./campaign { Campaign }
 import ./inputs { Point }
-import ./planned_repeats { separate_visits, visits_needed }
+import ./planned_repeats { are_separate, listing, separate_visits, visits_needed }
 import ./repeats { Disagreement }
 import ./shortfalls { Shortfall }
-import ./stretches { Stretch, are_in_order, comes_before, is_steady }
+import ./stretches { Stretch, are_in_order, comes_before, is_best, is_steady }
 import ./zeros { Measurement }
 
 pub type Verdict = accepted(List<Measurement>) | doubtful(Doubt) | missing(Shortfall)
@@ -28,19 +28,94 @@ pub spec fn justify(campaign: Campaign, point: Point, measurements: [Measurement
     }
 }
 
+// README.md's table of statuses, with none of the code that searches, checks or counts.
+pub spec fn is_deserved(campaign: Campaign, at: Int, verdict: Verdict) -> Bool {
+  point = campaign.plan.get(at) else return false
+  needed = listing(campaign.plan, at)
+  match verdict {
+    :accepted(measurements) => has_valid_visits(campaign, point, needed)
+      and valid_ones_agree(campaign, point)
+      and are_the_valid_ones(campaign, point, measurements)
+    :doubtful(:repeats_disagree(_)) =>
+      has_valid_visits(campaign, point, needed) and not valid_ones_agree(campaign, point)
+    :doubtful(:bad_zeros(_, _)) =>
+      has_visits(campaign, point, needed) and not has_valid_visits(campaign, point, needed)
+    :missing(_) => not has_visits(campaign, point, needed)
+  }
+}
+
+// The stretch that one of the point's visits gives, if that's long enough.
+spec fn counts(campaign: Campaign, point: Point, stretch: Stretch) -> Bool {
+  qualifies(campaign, point, stretch) and is_best(campaign, point, stretch)
+}
+
+spec fn is_valid(campaign: Campaign, point: Point, stretch: Stretch, zero_before: Int) -> Bool {
+  counts(campaign, point, stretch) and zeros.hold_around(campaign, stretch, zero_before)
+}
+
+spec fn has_visits(campaign: Campaign, point: Point, needed: Int) -> Bool {
+  any chosen: List<Stretch> {
+    chosen.size >= needed
+      and are_separate(campaign, point, chosen)
+      and every stretch in chosen { counts(campaign, point, stretch) }
+  }
+}
+
+spec fn has_valid_visits(campaign: Campaign, point: Point, needed: Int) -> Bool {
+  any chosen: List<Stretch> {
+    chosen.size >= needed and are_separate(campaign, point, chosen) and every stretch in chosen {
+      any before: Size { is_valid(campaign, point, stretch, before) }
+    }
+  }
+}
+
+spec fn valid_ones_agree(campaign: Campaign, point: Point) -> Bool {
+  every a: Measurement, b: Measurement {
+    if is_valid(campaign, point, a.stretch, a.zero_before)
+        and is_valid(campaign, point, b.stretch, b.zero_before) {
+      repeats.agree(campaign, a, b)
+    }
+  }
+}
+
+spec fn are_the_valid_ones(campaign: Campaign, point: Point, measurements: [Measurement]) -> Bool {
+  every other: Measurement {
+    measurements.has(other) == is_valid(campaign, point, other.stretch, other.zero_before)
+  }
+}
+
+// The point settled, and wherever it did so its zeros held and it measured the same. This doesn't
+// depend on which stretches the search prefers, or on how visits are counted.
+spec fn is_faultless(campaign: Campaign, point: Point) -> Bool {
+  (any stretch: Stretch { qualifies(campaign, point, stretch) })
+    and (every stretch: Stretch {
+      if qualifies(campaign, point, stretch) {
+        any before: Size { zeros.hold_around(campaign, stretch, before) }
+      }
+    })
+    and every a: Measurement, b: Measurement {
+      if qualifies(campaign, point, a.stretch)
+          and zeros.hold_around(campaign, a.stretch, a.zero_before)
+          and qualifies(campaign, point, b.stretch)
+          and zeros.hold_around(campaign, b.stretch, b.zero_before) {
+        repeats.agree(campaign, a, b)
+      }
+    }
+}
+
 // Judges the point at this position in the plan.
 pub fn judge(campaign: Campaign, at: Size) -> Verdict {
   require at < campaign.plan.size
   spec planned = campaign.plan[at]
+  claim is_deserved(campaign, at, result)
   claim if result is :accepted(measurements) { justify(campaign, planned, measurements) }
 
-  // No valid repeat is left out of the comparison.
-  claim if result is :accepted(measurements) {
-    every stretch in stretches.find(campaign, planned) {
-      if qualifies(campaign, planned, stretch) and zeros.check(campaign, stretch) is :held(_) {
-        any measurement in measurements { measurement.stretch == stretch }
-      }
-    }
+  // A planned repeat is never passed on the strength of an earlier listing's measurement.
+  claim if result is :accepted(measurements) { measurements.size >= listing(campaign.plan, at) }
+
+  // No tunnel time goes on a point that was measured with nothing wrong.
+  claim if listing(campaign.plan, at) == 1 and is_faultless(campaign, planned) {
+    result is :accepted(_)
   }
 
   // A point is missing just when it has no stretch, or it's a planned repeat that's still to come.
@@ -55,6 +130,7 @@ pub fn judge(campaign: Campaign, at: Size) -> Verdict {
   point = campaign.plan[at]
   found = stretches.find(campaign, point)
   long_enough = found.filter(stretch => stretch.size() >= campaign.criteria.required_samples)
+  prove every stretch: Stretch { long_enough.has(stretch) == counts(campaign, point, stretch) }
   if long_enough.is_empty() { return :missing(shortfalls.explain(campaign, point, found)) }
 
   prove are_in_order(long_enough)
@@ -62,26 +138,16 @@ pub fn judge(campaign: Campaign, at: Size) -> Verdict {
   visits = separate_visits(campaign, point, long_enough)
   if visits < needed { return :missing(:not_repeated(visits, needed)) }
 
-  var valid = List<Measurement>(), latest_doubt: Doubt? = none
-  for done, stretch in long_enough {
-    invariant every measurement in valid { long_enough[..done].has(measurement.stretch) }
-    invariant every j in 0..valid.size {
-      every i in 0..j { comes_before(valid[i].stretch, valid[j].stretch) }
-    }
+  (valid, latest_doubt) = check_zeros(campaign, long_enough)
+  prove are_the_valid_ones(campaign, point, valid)
+  prove repeats.all_agree(campaign, valid) == valid_ones_agree(campaign, point)
 
-    invariant every earlier in long_enough[..done] {
-      if zeros.check(campaign, earlier) is :held(_) {
-        any measurement in valid { measurement.stretch == earlier }
-      }
-    }
-
-    match zeros.check(campaign, stretch) {
-      :held(zero_before) => valid.push(Measurement { stretch, zero_before })
-      :failed(fault) => latest_doubt = :bad_zeros(stretch, fault)
-    }
+  valid_stretches = valid.map(measurement => measurement.stretch)
+  prove every stretch: Stretch {
+    valid_stretches.has(stretch) == any before: Size { is_valid(campaign, point, stretch, before) }
   }
 
-  if separate_visits(campaign, point, valid.map(measurement => measurement.stretch)) < needed {
+  if separate_visits(campaign, point, valid_stretches) < needed {
     return :doubtful(latest_doubt else panic("there were enough visits, so some weren't valid"))
   }
 
@@ -90,4 +156,40 @@ pub fn judge(campaign: Campaign, at: Size) -> Verdict {
   }
 
   :accepted(valid)
+}
+
+// Returns the stretches whose zeros held, and the fault of the latest whose zeros didn't.
+fn check_zeros(campaign: Campaign, found: [Stretch]) -> (List<Measurement>, Doubt?) {
+  proved require are_in_order(found)
+  claim are_those_that_held(campaign, found, result.0)
+  claim result.1 is none | some(:bad_zeros(_, _))
+
+  var valid = List<Measurement>(), latest_doubt: Doubt? = none
+  for done, stretch in found {
+    invariant are_those_that_held(campaign, found[..done], valid)
+
+    match zeros.check(campaign, stretch) {
+      :held(zero_before) => valid.push(Measurement { stretch, zero_before })
+      :failed(fault) => latest_doubt = :bad_zeros(stretch, fault)
+    }
+  }
+
+  (valid, latest_doubt)
+}
+
+spec fn are_those_that_held(campaign: Campaign, found: [Stretch], valid: [Measurement]) -> Bool {
+  (every measurement in valid {
+    found.has(measurement.stretch)
+      and zeros.hold_around(campaign, measurement.stretch, measurement.zero_before)
+      and not zeros.is_touched_by_drift(campaign, measurement.stretch)
+  })
+    and (every other: Measurement {
+      if found.has(other.stretch)
+          and zeros.hold_around(campaign, other.stretch, other.zero_before) {
+        valid.has(other)
+      }
+    })
+    and every j in 0..valid.size {
+      every i in 0..j { comes_before(valid[i].stretch, valid[j].stretch) }
+    }
 }

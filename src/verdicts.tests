@@ -88,3 +88,15 @@ test "ignoring a run settles a disagreement, for that point alone" {
   expect judge(campaign, 1) is :accepted(_)
   expect judge(campaign, 2) == :missing(:not_run)
 }
+
+test "a short visit that disagrees counts as much as a long one in the same run" {
+  sweep = dwell(10, 2, [5, 5, 5, 5, 5]) + dwell(15, 4, [7, 7, 7]) + dwell(18, 2, [9, 9, 9])
+  expect verdict_of([run("1", sweep)]) is :doubtful(:repeats_disagree(_))
+}
+
+test "of several invalid stretches, the latest is reported" {
+  expect verdict_of(
+    [run("1", dwell(10, 2, [5, 5, 5])), run("2", dwell(30, 2, [5, 5, 5]))],
+    [zero(0, 9), zero(20, 0)],
+  ) == :doubtful(:bad_zeros(first_three(1), :no_zero_after))
+}

@@ -66,7 +66,7 @@ pub fn check(campaign: Campaign, stretch: Stretch) -> Check {
   claim if result is :held(before) { hold_around(campaign, stretch, before) }
   claim if result is :held(_) { not is_touched_by_drift(campaign, stretch) }
   claim every before: Size {
-    if hold_around(campaign, stretch, before) { result is :held(_) }
+    if hold_around(campaign, stretch, before) { result == :held(before) }
   }
 
   zeros = campaign.zeros
