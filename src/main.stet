@@ -4,8 +4,8 @@ import cli
 import io
 import system
 import ./assessment { assess }
-import ./campaign { Campaign }
-import ./inputs { Criteria, MaxGap, Run, SampleCount }
+import ./campaign { Campaign, all_found_in }
+import ./inputs { Channel, Criteria, MaxGap, Run, SampleCount }
 import ./reading
 import ./report
 import ./sheet
@@ -36,20 +36,85 @@ fn read_file<T: Owned>(file: cli.File, parse: fn(Str) -> T fails sheet.Error) ->
   parse(text) catch problem { fail BadFile { file: file.text(), problem } }
 }
 
-fn load(options: Options) -> Campaign {
-  channels = read_file(options.channels, reading.read_channels)
-  plan = read_file(options.plan, text => reading.read_plan(text, channels))
-  zeros = read_file(options.zeros, text => reading.read_zeros(text, channels))
+fn read_samples(files: [cli.File], channels: [Channel]) -> List<Run> {
+  claim if succeeds { reading.read_runs.calls.size == files.size }
+  claim if succeeds {
+    every reading.read_runs(_, _) returned found {
+      every run in found { result.has(run) }
+    }
+  }
+
   var runs = List<Run>()
-  for file in options.samples {
+  for at, file in files {
+    invariant reading.read_runs.calls.size == at
+    invariant every reading.read_runs(_, _) returned found {
+      every run in found { runs.has(run) }
+    }
+
     runs.append(read_file(file, text => reading.read_runs(text, channels)))
   }
 
+  runs
+}
+
+fn load(options: Options) -> Campaign {
+  claim if succeeds {
+    result.criteria.required_samples == options.required_samples
+      and result.criteria.max_gap == options.max_gap
+  }
+
+  // The campaign has all that `reading` found.
+  claim if succeeds {
+    any reading.read_channels(_) returned found { result.channels == found }
+  }
+
+  claim if succeeds {
+    any reading.read_plan(_, _) returned found { result.plan == found }
+  }
+
+  claim if succeeds {
+    any reading.read_zeros(_, _) returned found { is_permutation(result.zeros, found) }
+  }
+
+  claim if succeeds {
+    any read_samples(files, _) returned found {
+      files == options.samples
+        and all_found_in(found, result.runs)
+        and all_found_in(result.runs, found)
+    }
+  }
+
+  channels = read_file(options.channels, reading.read_channels)
+  plan = read_file(options.plan, text => reading.read_plan(text, channels))
+  zeros = read_file(options.zeros, text => reading.read_zeros(text, channels))
+  runs = read_samples(options.samples, channels)
   criteria = Criteria { required_samples: options.required_samples, max_gap: options.max_gap }
   Campaign.new(criteria, channels, plan, runs, zeros)
 }
 
 fn main() -> u8 {
+  // What's judged is what the command line names.
+  claim before load(given) {
+    any cli.read<Options>(_, _, _, _, _) returned parsed { given == parsed }
+  }
+
+  claim before assess(judged) {
+    any load(_) returned made { judged == made }
+  }
+
+  claim after load(_) returned _ { assess called }
+  claim if load failed _ { result == 2 and io.write_stdout never called }
+
+  // Once the whole report is out, the exit code is 0 just when every point was accepted.
+  claim every assess(judged) returned outcome {
+    if io.write_stdout failed _ {
+      result == 3
+    } else {
+      io.printed() == report.text(judged, outcome).bytes
+        and result == if outcome.verdicts.all(verdict => verdict is :accepted(_)) { 0 } else { 1 }
+    }
+  }
+
   options = cli.read<Options>("tunnel") catch e { return cli.report(e) }
   loaded = load(options) catch e {
     message = match e {
