@@ -1,134 +1,252 @@
 // Compares the library, from its CSV input on, with a slow model that tries every window. The model
 // is written from SPEC.md and README.md, in whole numbers, and calls nothing of the library's.
+import arrays
+import random
 import ./assessment { assess }
 import ./campaign { Campaign }
-import ./inputs { Criteria }
+import ./inputs { Criteria, MaxGap }
 import ./reading
 import ./verdicts
 
 // So few values that samples, zeros and points often meet, and often land right on a limit.
 type Configuration = clean | flaps
+type Speed = Int where 3 <= it <= 4
 type Angle = Int where 0 <= it <= 3
-type Lift = Int where 0 <= it <= 5
+type Level = Int where 0 <= it <= 5
 type Offset = Int where 0 <= it <= 2
+type RunName = Int where 0 <= it <= 3
 type Length = Int where 1 <= it <= 4
+type Gap = Int where 2 <= it <= 4
 
-const channels_csv = """
-  channel,role,low,high,tolerance,drift_limit,repeat_limit
-  alpha,set,-9,9,1,,
-  lift,measured,-9,5,1,1,1
-  """
+table Instrument | is_set: Bool | low: Int | high: Int | tolerance: Int | drift: Int?
+    | repeat: Int? {
+  lift  | false | -9 | 5 | 1 | 1    | 1
+  speed | true  | 0  | 9 | 0 | 0    | none
+  drag  | false | 0  | 9 | 2 | 3    | 2
+  alpha | true  | -9 | 9 | 1 | none | none
+  heat  | false | -9 | 9 | 1 | none | 3
+}
+
+// When a zero is read, beside the samples around it.
+type Timing = with_last | between | with_next
 
 type Step =
-  | dwell(Angle, Lift, Length)
-  | lost_reading(Angle)
+  | dwell(Angle, Level, Length)  // The level is the lift's.
+  | set_speed(Speed)
+  | set_drag(Level)
+  | set_heat(Level)
+  | lost_reading(Angle, Instrument)
   | pause
-  | new_run
+  | new_run(RunName)
+  | new_file
   | change(Configuration)
-  | zero(Offset, Configuration?)
+  | zero(Offset, Configuration?, Timing)  // The offset is the lift's.
+  | odd_zero(Instrument, Level?)
+  | blank_zero(Configuration?)
 
-// The model takes about the fourth power of the number of samples.
+// The model takes about the third power of the number of samples.
 type Steps = List<Step> where it.size <= 24
 
-data Row { run: Int, configuration: Configuration, time: Int, angle: Int, lift: Int? }
-data ZeroRow { time: Int, configuration: Configuration?, lift: Int }
-data Planned { configuration: Configuration, angle: Angle }
+// `ignored` has the runs that each listing of a condition sets aside.
+data Settings { required: Length, max_gap: Gap, ignored: [RunName?; 3] }
+
+// A reading for each instrument.
+type Readings = [Int?; 5]
+
+// `run` goes up whenever the run's name or the configuration changes.
+data Row {
+  file: Int,
+  run: Int,
+  name: Int,
+  configuration: Configuration,
+  time: Int,
+  readings: Readings,
+}
+
+data ZeroRow { time: Int, configuration: Configuration?, readings: Readings }
+data Planned { configuration: Configuration, speed: Int, angle: Int, listing: Int, ignored: Int? }
 data Window { start: Int, end: Int }
 
-// `run` counts a change of configuration as a new run, though the log keeps the run's name.
-type World { required: Int, rows: List<Row> = [], zeros: List<ZeroRow> = [], log: Text = "" }
+type World {
+  settings: Settings,
+  rows: List<Row> = [],
+  zeros: List<ZeroRow> = [],
+  now: Row = Row {
+    file: 0,
+    run: 0,
+    name: 0,
+    configuration: :clean,
+    time: 0,
+    readings: [0, 3, 2, 0, 2],
+  },
+}
 
-// Samples are 2 s apart, which is the longest gap allowed, and zeros fall between them.
-fn World.record(steps: [Step], required: Int) -> World {
-  var world = World { required }, time = 0, run = 0, name = 0, configuration = Configuration.clean
-  for step in steps {
-    var taken = List<(Int, Int?)>()
-    match step {
-      :dwell(angle, lift, length) => for _ in 0..length { taken.push((angle, lift)) }
-      :lost_reading(angle) => taken.push((angle, none))
-      :pause => time += 2
-      :new_run => name += 1
-      :change(next) => configuration = next
-      :zero(lift, own) => {
-        if world.zeros.last()?.time == time + 1 { time += 2 }
-        world.zeros.push(ZeroRow { time: time + 1, configuration: own, lift })
-      }
-    }
-
-    for (angle, lift) in taken {
-      time += 2
-      if world.rows.last()?.configuration != configuration { run += 1 }
-      world.rows.push(Row { run: run + name, configuration, time, angle, lift })
-      world.log.add("{name},{configuration},{time},{angle},{lift.map(it => "{it}") else ""}\n")
-    }
-  }
-
+fn World.record(steps: [Step], settings: Settings) -> World {
+  var world = World { settings }
+  for step in steps { world.apply(step) }
   world
 }
 
-fn World.is_visit(self, window: Window, point: Planned) -> Bool {
-  rows = @rows[window.start..window.end]
-  rows[rows.size - 1].time - rows[0].time == 2 * (rows.size - 1)
-    and rows.all(row => row.run == rows[0].run and row.configuration == point.configuration)
-    and rows.all(row => (row.angle - point.angle).abs() <= 1 and row.lift is some(0..=4))
+fn World.apply(edit self, step: Step) {
+  match step {
+    :dwell(angle, lift, length) => {
+      @now.readings = changed(changed(@now.readings, :alpha, angle), :lift, lift)
+      for _ in 0..length { @sample(@now.readings) }
+    }
+    :set_speed(speed) => @now.readings = changed(@now.readings, :speed, speed)
+    :set_drag(drag) => @now.readings = changed(@now.readings, :drag, drag)
+    :set_heat(heat) => @now.readings = changed(@now.readings, :heat, heat)
+    :lost_reading(angle, lost) =>
+      @sample(changed(changed(@now.readings, :alpha, angle), lost, none))
+    :pause => @now.time += 2
+    :new_run(name) => @now.name = name
+    :new_file => @now.file += 1
+    :change(next) => @now.configuration = next
+    :zero(lift, own, timing) => @zero(changed([0; 5], :lift, lift), own, timing)
+    :odd_zero(odd, level) => @zero(changed([1, 0, 0, 0, 0], odd, level), none, :between)
+    :blank_zero(own) => @zero([none; 5], own, :between)
+  }
 }
 
-fn World.lifts(self, window: Window) -> List<Int> {
-  @rows[window.start..window.end].filter_map(row => row.lift)
+fn changed(readings: Readings, instrument: Instrument, value: Int?) -> Readings {
+  var result = readings
+  result[Int(instrument)] = value
+  result
 }
 
-// The longest settled window of each visit, if it's long enough.
-fn World.stretches(self, point: Planned) -> List<Window> {
-  var visits = List<Window>()
-  for start in 0..@rows.size {
-    for end in start + 1..=@rows.size {
-      if not @is_visit(Window { start, end }, point) { break }
-      visits.push(Window { start, end })
+// Samples are 2 s apart, unless there was a pause.
+fn World.sample(edit self, readings: Readings) {
+  @now.time += 2
+  if @rows.last() is some(last)
+      and (last.name != @now.name or last.configuration != @now.configuration) {
+    @now.run += 1
+  }
+
+  @rows.push(Row { ..@now, readings })
+}
+
+fn World.zero(edit self, readings: Readings, configuration: Configuration?, timing: Timing) {
+  while @zeros.any(zero => zero.time >= @now.time + Int(timing)) { @now.time += 2 }
+  @zeros.push(ZeroRow { time: @now.time + Int(timing), configuration, readings })
+}
+
+// Every condition is planned three times.
+fn World.plan(self) -> List<Planned> {
+  var plan = List<Planned>()
+  for at, ignored in @settings.ignored {
+    for configuration in Configuration.all {
+      for speed in 3..=4 {
+        for angle in 0..=3 {
+          plan.push(Planned { configuration, speed, angle, listing: at + 1, ignored })
+        }
+      }
     }
   }
 
-  whole = visits.filter(visit => visits.count(other => is_within(visit, other)) == 1)
-  settled = visits.filter(visit => {
-    lifts = @lifts(visit)
-    lifts.size >= @required and lifts.all(a => lifts.all(b => a - b <= 2))
-  })
+  plan
+}
 
-  whole.filter_map(visit => {
-    inside = settled.filter(window => is_within(window, visit))
-    inside.max_by(window => (window.end - window.start, window.start))
+// A blank reading isn't off target.
+fn is_away(row: Row, point: Planned) -> Bool {
+  [(Instrument.speed, point.speed), (Instrument.alpha, point.angle)].any(((instrument, target)) => {
+    row.readings[Int(instrument)] is some(value) and (value - target).abs() > instrument.tolerance
   })
 }
 
-fn is_within(inner: Window, outer: Window) -> Bool {
-  outer.start <= inner.start and inner.end <= outer.end
+fn is_usable(row: Row, point: Planned) -> Bool {
+  row.configuration == point.configuration
+    and row.name != point.ignored
+    and not is_away(row, point)
+    and Instrument.all.all(it => row.readings[Int(it)] is some(value) and it.low < value < it.high)
 }
 
-// The sum of the zeros on either side, or none if they don't vouch for the window.
-fn World.both_zeros(self, window: Window) -> Int? {
+// The point's unbroken spells of usable samples.
+fn World.spells(self, point: Planned) -> List<Window> {
+  var spells = List<Window>()
+  for at, row in @rows {
+    if not is_usable(row, point) { continue }
+    if spells.last()?.end == at
+        and @rows[at - 1].run == row.run
+        and row.time - @rows[at - 1].time <= @settings.max_gap {
+      spells[spells.size - 1].end += 1
+    } else {
+      spells.push(Window { start: at, end: at + 1 })
+    }
+  }
+
+  spells
+}
+
+fn World.values(self, window: Window, instrument: Instrument) -> List<Int> {
+  @rows[window.start..window.end].filter_map(row => row.readings[Int(instrument)])
+}
+
+// Every instrument's readings are within its tolerance of some level.
+fn World.is_settled(self, window: Window) -> Bool {
+  Instrument.all.all(instrument => {
+    values = @values(window, instrument)
+    lowest = values.min() else panic("a window isn't empty")
+    values.all(value => value - lowest <= 2 * instrument.tolerance)
+  })
+}
+
+// The longest settled window of each spell, if it's long enough.
+fn World.stretches(self, point: Planned) -> List<Window> {
+  @spells(point).filter_map(spell => {
+    var windows = List<Window>()
+    for start in spell.start..spell.end {
+      for end in start + @settings.required..=spell.end { windows.push(Window { start, end }) }
+    }
+
+    windows
+      .filter(window => @is_settled(window))
+      .max_by(window => (window.end - window.start, window.start))
+  })
+}
+
+// Each instrument's sum of the zeros on either side, or none if they don't vouch for the window.
+fn World.both_zeros(self, window: Window) -> List<Int>? {
   first = @rows[window.start]
-  before = try @zeros.last_where(zero => zero.time < first.time)
+  before = try @zeros.last_where(zero => zero.time <= first.time)
   after = try @zeros.first_where(zero => zero.time > first.time)
-  if after.time < @rows[window.end - 1].time or (after.lift - before.lift).abs() > 1 { return none }
+  if after.time < @rows[window.end - 1].time { return none }
   for own in [before.configuration, after.configuration] {
     if own is not none and own != first.configuration { return none }
   }
 
-  before.lift + after.lift
+  var sums = List.filled(Instrument.all.size, 0)
+  for at, instrument in Instrument.all {
+    limit = instrument.drift else continue
+    (a, b) = (try before.readings[at], try after.readings[at])
+    if (a - b).abs() > limit or min(a, b) < instrument.low or max(a, b) > instrument.high {
+      return none
+    }
+
+    sums[at] = a + b
+  }
+
+  sums
 }
 
-// Whether a's level is more than the repeat limit of 1 above b's, in exact fractions.
+// Whether one of a's levels is more than its repeat limit above b's, in exact fractions.
 fn World.is_too_high(self, a: Window, b: Window) -> Bool {
   (size_a, size_b) = (a.end - a.start, b.end - b.start)
-  zeros = (@both_zeros(a) else panic("a is valid")) - (@both_zeros(b) else panic("b is valid"))
-  2 * (@lifts(a).sum() * size_b - @lifts(b).sum() * size_a) > (2 + zeros) * size_a * size_b
+  zeros_a = @both_zeros(a) else panic("a is valid")
+  zeros_b = @both_zeros(b) else panic("b is valid")
+  Instrument.all.any(it => {
+    it.repeat is some(limit)
+      and 2 * (@values(a, it).sum() * size_b - @values(b, it).sum() * size_a)
+        > (2 * limit + zeros_a[Int(it)] - zeros_b[Int(it)]) * size_a * size_b
+  })
 }
 
 fn World.visit_count(self, windows: [Window], point: Planned) -> Int {
   var count = min(windows.size, 1)
   for at in 1..windows.size {
     (end, start) = (windows[at - 1].end, windows[at].start)
-    absences = @rows[end..start].split_where(row => (row.angle - point.angle).abs() <= 1)
-    if @rows[end - 1].run != @rows[start].run or absences.any(rows => rows.size >= @required) {
+    absences = @rows[end..start].split_where(row => not is_away(row, point))
+    if @rows[end - 1].run != @rows[start].run
+        or absences.any(rows => rows.size >= @settings.required) {
       count += 1
     }
   }
@@ -136,59 +254,140 @@ fn World.visit_count(self, windows: [Window], point: Planned) -> Int {
   count
 }
 
-// "missing", "doubtful", or the times of each accepted stretch.
-fn World.outcome(self, point: Planned, listing: Int) -> Text {
+// An accepted point has the first and the last time of each of its stretches.
+type Outcome = accepted(List<(Int, Int)>) | bad_zeros | disagreement | missing
+
+fn World.outcome(self, point: Planned) -> Outcome {
   found = @stretches(point)
   valid = found.filter(window => @both_zeros(window) is not none)
-  if @visit_count(found, point) < listing { return "missing" }
-  if @visit_count(valid, point) < listing { return "doubtful" }
-  if valid.any(a => valid.any(b => @is_too_high(a, b))) { return "doubtful" }
-  valid.map(window => "{@rows[window.start].time}-{@rows[window.end - 1].time}").join(" ")
+  if @visit_count(found, point) < point.listing { return :missing }
+  if @visit_count(valid, point) < point.listing { return :bad_zeros }
+  if valid.any(a => valid.any(b => @is_too_high(a, b))) { return :disagreement }
+  :accepted(valid.map(window => (@rows[window.start].time, @rows[window.end - 1].time)))
 }
 
-fn real_campaign(world: World, plan: [Planned]) -> Campaign {
-  var plan_csv = "point,configuration,alpha\n", zeros_csv = "time,configuration,lift\n"
-  for at, point in plan { plan_csv.add("{at},{point.configuration},{point.angle}\n") }
-  for zero in world.zeros {
-    zeros_csv.add("{zero.time},{zero.configuration.map(it => "{it}") else ""},{zero.lift}\n")
+// The world as CSV. The zeros and the files of samples are in reverse order, and so are the columns
+// of readings.
+data Files { channels: Text, plan: Text, zeros: Text, samples: List<Text> }
+
+const reading_names = "heat,alpha,drag,speed,lift"
+
+fn cell(value: Int?) -> Text { value.map(it => "{it}") else "" }
+
+fn cells(readings: Readings) -> Text { readings.reversed().map(cell).join(",") }
+
+fn World.files(self) -> Files {
+  var channels = "channel,role,low,high,tolerance,drift_limit,repeat_limit\n"
+  for it in Instrument.all {
+    role = if it.is_set { "set" } else { "measured" }
+    channels.add(
+      "{it},{role},{it.low},{it.high},{it.tolerance},{cell(it.drift)},{cell(it.repeat)}\n"
+    )
   }
 
-  channels = reading.read_channels(channels_csv)
+  var plan = "point,configuration,alpha,speed,ignore_runs\n"
+  for at, point in @plan() {
+    plan.add("P{at},{point.configuration},{point.angle},{point.speed},{cell(point.ignored)}\n")
+  }
+
+  var zeros = "time,configuration,{reading_names}\n"
+  for _, zero in reverse @zeros {
+    zeros.add("{zero.time},{zero.configuration.map(it => "{it}") else ""},{cells(zero.readings)}\n")
+  }
+
+  var samples = List<Text>.filled(@now.file + 1, "run,configuration,time,{reading_names}\n")
+  for row in @rows {
+    samples[row.file].add("{row.name},{row.configuration},{row.time},{cells(row.readings)}\n")
+  }
+
+  Files { channels, plan, zeros, samples: samples.reversed() }
+}
+
+fn real_campaign(world: World) -> Campaign {
+  files = world.files()
+  channels = reading.read_channels(files.channels)
   Campaign.new(
-    Criteria { required_samples: world.required, max_gap: 2 },
+    Criteria { required_samples: world.settings.required, max_gap: MaxGap(world.settings.max_gap) },
     channels,
-    reading.read_plan(plan_csv, channels),
-    reading.read_runs("run,configuration,time,alpha,lift\n{world.log}", channels),
-    reading.read_zeros(zeros_csv, channels),
+    reading.read_plan(files.plan, channels),
+    files.samples.flat_map(text => reading.read_runs(text, channels)),
+    reading.read_zeros(files.zeros, channels),
   )
 }
 
-fn real_outcome(campaign: Campaign, verdict: verdicts.Verdict) -> Text {
+fn real_outcome(campaign: Campaign, verdict: verdicts.Verdict) -> Outcome {
   match verdict {
-    :missing(_) => "missing"
-    :doubtful(_) => "doubtful"
-    :accepted(measurements) => measurements
-      .map(measurement => {
-        times = measurement.stretch.samples(campaign).map(sample => sample.time.to_int(:down))
-        "{times[0]}-{times[times.size - 1]}"
-      })
-      .join(" ")
+    :missing(_) => :missing
+    :doubtful(:bad_zeros(_, _)) => :bad_zeros
+    :doubtful(:repeats_disagree(_)) => :disagreement
+    :accepted(measurements) => :accepted(measurements.map(measurement => {
+      times = measurement.stretch.samples(campaign).map(sample => sample.time.to_int(:down))
+      (times[0], times[times.size - 1])
+    }))
   }
 }
 
-test "every verdict matches the model's" (steps: Steps, required: Length, has_outer_zeros: Bool) {
-  outer: List<Step> = if has_outer_zeros { [:zero(1, none)] } else { [] }
-  world = World.record(outer + steps + outer, required)
+fn expect_same_verdicts(world: World) {
+  campaign = real_campaign(world)
+  expect assess(campaign).verdicts.map(verdict => real_outcome(campaign, verdict))
+    == world.plan().map(point => world.outcome(point))
+}
 
-  // Every condition is planned twice.
-  var once = List<Planned>()
-  for configuration in Configuration.all {
-    for angle in 0..=3 { once.push(Planned { configuration, angle }) }
+const outer_zero: List<Step> = [:zero(1, none, :between)]
+
+test "every verdict matches the model's" (steps: Steps, settings: Settings, has_outer_zeros: Bool) {
+  outer: List<Step> = if has_outer_zeros { outer_zero } else { [] }
+  expect_same_verdicts(World.record(outer + steps + outer, settings))
+}
+
+// Generated steps seldom visit a point twice between good zeros. These are mostly dwells, at
+// lifts that are close enough to agree.
+fn World.busy(seed: Int) -> World {
+  var rng = random.new(seed)
+  steps = List.filled_by(40, _ => busy_step(edit rng))
+  settings = Settings {
+    required: 1 + rng.below(4),
+    max_gap: 2 + rng.below(3),
+    ignored: arrays.map([0; 3], _ => RunName.of(rng.below(8))),
   }
 
-  plan = once + once
-  campaign = real_campaign(world, plan)
-  for at, verdict in assess(campaign).verdicts {
-    expect real_outcome(campaign, verdict) == world.outcome(plan[at], 1 + at / once.size)
+  World.record(outer_zero + steps + outer_zero, settings)
+}
+
+fn busy_step(edit rng: random.Rng) -> Step {
+  configuration = Configuration.all[rng.below(2)]
+  instrument = Instrument.all[rng.below(5)]
+  match rng.below(36) {
+    0 => :set_speed(3 + rng.below(2))
+    1 => :set_drag(rng.below(6))
+    2 => :set_heat(rng.below(6))
+    3 => :lost_reading(rng.below(4), instrument)
+    4 => :pause
+    5..=7 => :new_run(rng.below(4))
+    8..=9 => :new_file
+    10 => :change(configuration)
+    11 => :zero(rng.below(3), configuration, :between)
+    12..=13 => :zero(rng.below(3), none, Timing.all[rng.below(3)])
+    14 => :odd_zero(instrument, Level.of(rng.below(7)))
+    15 => :blank_zero(none)
+    16..=19 => :dwell(rng.below(4), rng.below(6), 1 + rng.below(4))
+    else => :dwell(rng.below(4), 1 + rng.below(2), 1 + rng.below(4))
   }
+}
+
+test "every verdict of a busy campaign matches the model's" (seed: Int) {
+  expect_same_verdicts(World.busy(seed))
+}
+
+test "busy campaigns give each listing every outcome" {
+  var seen = Set<(Int, Text)>()
+  for seed in 0..40 {
+    world = World.busy(seed)
+    expect_same_verdicts(world)
+    for point in world.plan() {
+      _ = seen.add((point.listing, "{world.outcome(point)}".cut('(').0))
+    }
+  }
+
+  expect seen.size == 3 * 4
 }
