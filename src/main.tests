@@ -1,5 +1,6 @@
 // These tests run the real main on a simulated machine.
 import server/scenarios { CommandResult, run_command, write_file }
+import ./model { World }
 
 const example_channels: Str = embed "../example/channels.csv"
 const example_plan: Str = embed "../example/plan.csv"
@@ -153,5 +154,28 @@ test "input that can't be used is refused, with no report" with scenarios {
     write_file("zeros", "time,configuration,lift,drag\n0,clean,0,0\nnoon,clean,0,0\n")
     expect tunnel("samples")
       == refusal("zeros: line 3: time: expected a number of seconds from -1e12 to 1e12")
+  })
+}
+
+// A line of the report with single spaces, and without the reason why a point wasn't accepted.
+fn without_reason(line: Str) -> Text {
+  words = line.words().list()
+  has_reason = words is [name, _, "doubtful" | "missing", ..] and name.starts_with("P")
+  if has_reason { words[..3].join(" ") } else { words.join(" ") }
+}
+
+test "the report on a busy campaign matches the model's" (seed: Int) with scenarios {
+  world = World.busy(seed)
+  given = world.files()
+  with_example(() => {
+    write_file("channels", given.channels)
+    write_file("plan", given.plan)
+    write_file("zeros", given.zeros)
+    for at, text in given.samples { write_file("log{at}", text) }
+
+    outcome = tunnel(List.filled_by(given.samples.size, at => "log{at}").join(" "), world.options())
+    expect outcome.exit_code == 1 and outcome.stderr.is_empty()
+    expect outcome.stdout.lines().filter(line => not line.is_empty()).map(without_reason)
+      == world.report()
   })
 }

@@ -67,7 +67,7 @@ data ZeroRow { time: Int, configuration: Configuration?, readings: Readings }
 data Planned { configuration: Configuration, speed: Int, angle: Int, listing: Int, ignored: Int? }
 data Window { start: Int, end: Int }
 
-type World {
+pub type World {
   settings: Settings,
   rows: List<Row> = [],
   zeros: List<ZeroRow> = [],
@@ -266,9 +266,48 @@ fn World.outcome(self, point: Planned) -> Outcome {
   :accepted(valid.map(window => (@rows[window.start].time, @rows[window.end - 1].time)))
 }
 
+pub fn World.options(self) -> Text {
+  "--required-samples {@settings.required} --max-gap {@settings.max_gap}"
+}
+
+// The report's lines, with single spaces, and without the blank ones or the reasons.
+pub fn World.report(self) -> List<Text> {
+  var lines: List<Text> = ["Point Configuration Status Details"]
+  var counts = Map.of_pairs([("accepted", 0), ("doubtful", 0), ("missing", 0)])
+  var to_repeat = Map<Configuration, List<Text>>()
+  for at, point in @plan() {
+    outcome = @outcome(point)
+    counts.increment(status(outcome))
+    if outcome is :accepted(spans) {
+      lines.push(
+        "P{at} {point.configuration} accepted {spans.map(span => @describe(span)).join("; ")}"
+      )
+    } else {
+      lines.push("P{at} {point.configuration} {status(outcome)}")
+      to_repeat.get_or_insert(point.configuration, [])
+        .push("P{at} speed {point.speed}, alpha {point.angle} {status(outcome)}")
+    }
+  }
+
+  lines.push(counts.map((word, count) => "{count} {word}").join(", ") + ".")
+  for configuration, points in to_repeat { lines += ["Repeat in {configuration}:"] + points }
+  lines
+}
+
+table status(outcome: Outcome) -> Str {
+  :accepted(_)                => "accepted"
+  :bad_zeros or :disagreement => "doubtful"
+  :missing                    => "missing"
+}
+
+fn World.describe(self, span: (Int, Int)) -> Text {
+  rows = @rows.filter(row => span.0 <= row.time <= span.1)
+  "run {rows[0].name}, {span.0} s to {span.1} s, {rows.size.with_noun("sample", "samples")}"
+}
+
 // The world as CSV. The zeros and the files of samples are in reverse order, and so are the columns
 // of readings.
-data Files { channels: Text, plan: Text, zeros: Text, samples: List<Text> }
+pub data Files { channels: Text, plan: Text, zeros: Text, samples: List<Text> }
 
 const reading_names = "heat,alpha,drag,speed,lift"
 
@@ -276,7 +315,7 @@ fn cell(value: Int?) -> Text { value.map(it => "{it}") else "" }
 
 fn cells(readings: Readings) -> Text { readings.reversed().map(cell).join(",") }
 
-fn World.files(self) -> Files {
+pub fn World.files(self) -> Files {
   var channels = "channel,role,low,high,tolerance,drift_limit,repeat_limit\n"
   for it in Instrument.all {
     role = if it.is_set { "set" } else { "measured" }
@@ -342,7 +381,7 @@ test "every verdict matches the model's" (steps: Steps, settings: Settings, has_
 
 // Generated steps seldom visit a point twice between good zeros. These are mostly dwells, at
 // lifts that are close enough to agree.
-fn World.busy(seed: Int) -> World {
+pub fn World.busy(seed: Int) -> World {
   var rng = random.new(seed)
   steps = List.filled_by(40, _ => busy_step(edit rng))
   settings = Settings {
