@@ -2,16 +2,32 @@ import ./fixtures { channels, dwell, point, run }
 
 const channels_header = "channel,role,low,high,tolerance,drift_limit,repeat_limit\n"
 
+fn refusal(attempt: fn() fails sheet.Error) -> sheet.Error {
+  attempt() catch e { return e }
+  panic("it wasn't refused")
+}
+
 test "channels are read" {
   rows = "speed,set,0,80,0.1,,\nalpha,set,-20,20,0.05,,\nlift,measured,-500,500,1,0.5,2\n"
   expect read_channels(channels_header + rows) == channels
 }
 
 test "a misspelled limit can't turn its check off" {
-  expect read_channels(channels_header.replace("drift_limit", "drift")) fails sheet.Error {
-    line: 1,
-    message: "there's no column named drift_limit",
-  }
+  (name, typo) = each(("drift_limit", "drift"), ("repeat_limit", "repeat"))
+  expect refusal(() => { _ = read_channels(channels_header.replace(name, typo)) })
+    == sheet.Error { line: 1, message: "there's no column named {name}" }
+}
+
+test "a limit that can't be used is refused, and not rounded or turned off" {
+  limit = each("O.5", "-1", "NaN", "1e-12")
+  (column, cells) = each(
+    ("tolerance", "{limit},1,1"),
+    ("drift_limit", "1,{limit},1"),
+    ("repeat_limit", "1,1,{limit}"),
+  )
+  expect refusal(() => {
+    _ = read_channels("{channels_header}lift,measured,-9,9,{cells}\n")
+  }).message == "{column}: expected a number from 0 to 1e9, with at most 9 decimal places"
 }
 
 test "a channel needs a known role and a name of its own" {
@@ -20,10 +36,10 @@ test "a channel needs a known role and a name of its own" {
     message: "role: expected set or measured",
   }
 
-  expect read_channels(channels_header + "time,set,0,80,0.1,,\n") fails sheet.Error {
-    line: 2,
-    message: "channel: time is the name of another column",
-  }
+  name = each("point", "configuration", "ignore_runs", "run", "time")
+  expect refusal(() => {
+    _ = read_channels(channels_header + "{name},set,0,80,0.1,,\n")
+  }) == sheet.Error { line: 2, message: "channel: {name} is the name of another column" }
 }
 
 test "a plan is read, whatever the order of its columns" {
@@ -89,4 +105,125 @@ test "zeros need a column only for the channels whose drift is checked" {
     message: "there's no column named lift",
     ..,
   }
+}
+
+// Every kind of channel: set or measured, and with or without a drift limit.
+const all_kinds: List<Channel> = [
+  Channel { ..channels[0], drift_limit: 1 },
+  channels[1],
+  channels[2],
+  Channel { ..channels[2], name: "heat", drift_limit: none },
+]
+
+// Spoils one column's name, and then its cell in a file's one row.
+fn expect_needed(
+  header: Str,
+  row: Str,
+  column: Str,
+  bad_cell: Str,
+  read_text: fn(Str) fails sheet.Error,
+) {
+  read_text("{header}\n{row}\n")
+  at = header.split(',').list().find(column) else panic("the header has the column")
+  absent = refusal(() => read_text("{with_cell(header, at, "other")}\n{row}\n"))
+  expect absent.message == "there's no column named {column}"
+  spoiled = refusal(() => read_text("{header}\n{with_cell(row, at, bad_cell)}\n"))
+  expect spoiled.line == 2 and spoiled.message.starts_with("{column}: ")
+}
+
+fn with_cell(row: Str, at: Int, cell: Str) -> Text {
+  var cells = row.split(',').map(own => Text(own))
+  cells[at] = cell
+  cells.join(",")
+}
+
+test "a plan is refused for each column that's absent or spoiled" {
+  (column, cell) = each(("point", ""), ("configuration", ""), ("speed", "x"), ("alpha", "NaN"))
+  expect_needed("point,configuration,speed,alpha", "A,clean,30,2", column, cell, text => {
+    _ = read_plan(text, all_kinds)
+  })
+}
+
+test "samples are refused for each column that's absent or spoiled" {
+  (column, cell) = each(
+    ("run", ""),
+    ("configuration", ""),
+    ("time", ""),
+    ("speed", "x"),
+    ("alpha", "x"),
+    ("lift", "x"),
+    ("heat", "x"),
+  )
+  expect_needed(
+    "run,configuration,time,speed,alpha,lift,heat",
+    "1,clean,5,30,2,7,20",
+    column,
+    cell,
+    text => { _ = read_runs(text, all_kinds) },
+  )
+}
+
+test "zeros are refused for each column that's absent or spoiled" {
+  column = each("time", "speed", "lift")
+  expect_needed("time,configuration,speed,lift", "5,clean,0,0", column, "x", text => {
+    _ = read_zeros(text, all_kinds)
+  })
+
+  // Without this column, each zero would hold for every configuration.
+  expect read_zeros("time,speed,lift\n5,0,0\n", all_kinds) fails sheet.Error {
+    message: "there's no column named configuration",
+    ..,
+  }
+}
+
+// Names that a loose comparison would mix up.
+table Name | text: Text {
+  short    | "f1"
+  long     | "f10"
+  capital  | "F1"
+  spaced   | "f 1"
+}
+
+// So few values that rows are often blank, out of order or the same as the one before.
+type Small = Int where -1 <= it <= 1
+data Row { name: Name, configuration: Name, time: Small, values: [Small?; 2] }
+
+fn Row.readings(self) -> List<Reading?> { @values[..].map(value => Reading(try value)) }
+
+fn Row.cells(self) -> Text {
+  @values[..].map(value => value.map(it => "{it}") else "").join(",")
+}
+
+test "every row of samples is read, under its own run and configuration" (rows: List<Row>) {
+  lines = rows.map(row => "{row.cells()},{row.name.text},{row.configuration.text},{row.time}\n")
+  expected = rows.chunks_by(row => (row.name, row.configuration)).map(piece => Run {
+    name: piece[0].name.text,
+    configuration: piece[0].configuration.text,
+    samples: piece.map(row => Sample { time: inputs.Time(row.time), readings: row.readings() }),
+  })
+
+  expect read_runs("speed,alpha,run,configuration,time\n{lines.join("")}", channels[..2])
+    == expected
+}
+
+test "every row of zeros is read" (rows: List<(Row, Bool)>) {
+  var text = "speed,alpha,configuration,time\n", expected = List<Zero>()
+  for (row, holds_for_all) in rows {
+    configuration: Text? = if holds_for_all { none } else { row.configuration.text }
+    text.add("{row.cells()},{configuration else ""},{row.time}\n")
+    expected.push(Zero { time: inputs.Time(row.time), configuration, readings: row.readings() })
+  }
+
+  expect read_zeros(text, channels[..2]) == expected
+}
+
+test "every row of a plan is read" (rows: List<(Name, Name, Small, List<Name>)>) {
+  var text = "ignore_runs,point,configuration,speed,alpha\n", expected = List<Point>()
+  for (name, configuration, alpha, ignored) in rows {
+    ignored_runs = ignored.map(it => it.text)
+    text.add("{ignored_runs.join(";")},{name.text},{configuration.text},30,{alpha}\n")
+    expected.push(Point { ..point(name.text, Reading(alpha), configuration.text), ignored_runs })
+  }
+
+  expect read_plan(text, channels) == expected
 }

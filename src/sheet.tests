@@ -14,7 +14,12 @@ test "a spreadsheet's export is read" {
   expect not rows.next()
 }
 
+test "a column is only found by its exact name" {
+  expect Sheet("lift rate,Lift,net lift,lif,lift\n").column("lift") == 4
+}
+
 test "malformed CSV is refused, with its line" {
+  expect Sheet("\"a,b\n") fails Error { line: 1, .. }
   expect Sheet("a, a\n") fails Error { line: 1, .. }
   var rows = Sheet("a,b\n1,2\n3\n")
   expect rows.next()
