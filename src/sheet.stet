@@ -52,12 +52,17 @@ pub fn Sheet.name(self, column: Int) -> Str fails Error {
 pub fn Sheet.reading(self, column: Int) -> Reading? fails Error {
   text = @cell(column)
   if read_rounded<Quantity>(text) is some(number) { return Reading.of(number) }
-  if text.is_empty() or text.to_float() is not none { return none }
+  if text.is_empty() or is_number(text) { return none }
   if text.trim_chars(signs).lower_ascii() is "nan" | "inf" | "infinity" { return none }
   fail @error(column, "expected a number or a blank, but found {text}")
 }
 
 const signs = ascii_set("+-")
+
+// Goes by the form alone, since `to_float` refuses a number that's too large for a float.
+fn is_number(text: Str) -> Bool {
+  text.bytes.map(byte => if byte.is_digit() { u8('0') } else { byte }).to_float() is not none
+}
 
 pub fn Sheet.number(self, column: Int) -> Reading fails Error {
   if read_rounded<Quantity>(@cell(column)) is some(number) and Reading.of(number) is some(reading) {

@@ -40,15 +40,27 @@ test "a logger's marks for no value are lost readings" {
   ) is none
 }
 
+// The first is the largest float, rounded to 15 digits as some loggers print it.
+test "a number that's too large for a float is a lost reading too" {
+  expect with_cell(each("1.79769313486232E+308", "1e999", "-1e999"), row => row.reading(1)) is none
+  expect with_cell("9".repeat(400), row => row.reading(1)) is none
+}
+
 test "a cell that can't be used is refused, with its line and column" {
   expect with_cell("3O.1", row => row.reading(1)) fails Error {
     line: 2,
     message: "x: expected a number or a blank, but found 3O.1",
   }
 
-  // No float is so large.
-  expect with_cell("1e999", row => row.reading(1)) fails Error { line: 2, .. }
-  expect with_cell(each("", "NaN", "2e9"), row => row.number(1)) fails Error { line: 2, .. }
+  expect with_cell(
+    each("1e999x", "1e", "e999", "1.2.3", "0x10"),
+    row => row.reading(1),
+  ) fails Error { line: 2, .. }
+  expect with_cell(each("", "NaN", "2e9", "1e999"), row => row.number(1)) fails Error {
+    line: 2,
+    ..,
+  }
+
   expect with_cell(each("", "-1", "1e-12"), row => row.limit(1)) fails Error { line: 2, .. }
   expect with_cell(each("", "10:30", "2e12"), row => row.time(1)) fails Error { line: 2, .. }
   expect with_cell(" ", row => Text(row.name(1))) fails Error {
