@@ -1,6 +1,6 @@
 import ./assessment { assess }
-import ./fixtures { campaign_of, dwell, point, run, zero }
-import ./inputs { Run, Zero }
+import ./fixtures { campaign_of, channels, criteria, dwell, point, run, zero }
+import ./inputs { Channel, Reading, Run, Sample, Time, Zero }
 
 const good_zeros: List<Zero> = [zero(0, 0), zero(99, 0)]
 const steady_run = run("1", dwell(10, 2, [5, 5, 5]))
@@ -69,4 +69,44 @@ test "each shortfall is explained" {
   expect details_of([run("1", dwell(10, 2, [500, 500, 500]))])
     == "steady for only 0 of 3 samples; blank or out of range: lift"
   expect details_of([steady_run], listings: 2) == "a planned repeat, with 1 of 2 visits made"
+  expect details_of([steady_run], listings: 3) == "a planned repeat, with 1 of 3 visits made"
+}
+
+test "a sample whose set channel is blank isn't on target" {
+  expect details_of([run("1", [Sample { time: 10, readings: [30, none, 5] }])]) == "never on target"
+}
+
+// The details of a point whose runs each hold one lift and one drag, between these zeros of them.
+fn details_with_drag(
+  loads: [(Reading?, Reading?)],
+  closing: (Reading?, Reading?) = (0, 0),
+) -> Text {
+  runs = List.filled_by(loads.size, at => run("{at + 1}", List.filled_by(3, second => Sample {
+    time: Time(10 * (at + 1) + second),
+    readings: [30, 2, loads[at].0, loads[at].1],
+  })))
+
+  drag = Channel { ..channels[2], name: "drag", drift_limit: 0.2, repeat_limit: 0.3 }
+  campaign = Campaign.new(
+    criteria,
+    channels + [drag],
+    [Point { ..point("P", 2), targets: [30, 2, none, none] }],
+    runs,
+    [
+      Zero { time: 0, readings: [0, 0, 0, 0] },
+      Zero { time: 99, readings: [0, 0, closing.0, closing.1] },
+    ],
+  )
+  details(campaign, verdicts.judge(campaign, 0))
+}
+
+test "a reason names the channel at fault, with its own limit" {
+  expect details_with_drag([(5, 1)], closing: (0.3, 0.3))
+    == "run 1, 10 s to 12 s: drag zero drifted by 0.3 (limit 0.2) from 0 s to 99 s"
+  expect details_with_drag([(5, 1)], closing: (0, none))
+    == "run 1, 10 s to 12 s: drag is blank or out of range in the zero at 99 s"
+  expect details_with_drag([(5, 2), (6, 1)])
+    == "drag is 1 higher (limit 0.3) in run 1, 10 s to 12 s, than in run 2, 20 s to 22 s"
+  expect details_with_drag([(5, none), (none, 1)])
+    == "steady for only 0 of 3 samples; blank or out of range: lift, drag"
 }

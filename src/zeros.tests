@@ -28,6 +28,16 @@ test "a zero may share its time with an end of the stretch, but can't be inside 
   expect check_with([zero(0, 0), zero(11, 0), zero(20, 0)]) == :failed(:zero_inside(1))
 }
 
+test "a zero at the time of a stretch's only sample is the one before it" {
+  campaign = campaign_of(
+    [point("P", 0)],
+    [run("1", dwell(10, 0, [5, 5, 5]))],
+    [zero(0, 0), zero(10, 0), zero(12, 0)],
+  )
+  expect check(campaign, Stretch { run: 0, start: 0, end: 1 }) == :held(1)
+  expect check(campaign, Stretch { run: 0, start: 2, end: 3 }) == :failed(:no_zero_after)
+}
+
 test "another configuration's zero doesn't count" {
   expect check_with([zero(0, 0, "clean"), zero(20, 0, "clean")]) == :held(0)
   expect check_with([zero(0, 0, "flaps"), zero(20, 0, "clean")]) == :failed(:no_zero_before)
