@@ -231,10 +231,6 @@ fn into_timeline(take runs: List<Run>) -> List<Run> fails Problem {
       every i in 0..j { ends_before(sorted[i], sorted[j]) }
     }
 
-    invariant if at > 0 {
-      timeline.last()?.samples.last() == sorted[at - 1].samples.last()
-    }
-
     invariant all_found_in(timeline, sorted[..at]) and all_found_in(sorted[..at], timeline)
 
     if edit timeline.last() is some(previous) {

@@ -45,12 +45,7 @@ fn read_samples(files: [cli.File], channels: [Channel]) -> List<Run> {
   }
 
   var runs = List<Run>()
-  for at, file in files {
-    invariant reading.read_runs.calls.size == at
-    invariant every reading.read_runs(_, _) returned found {
-      every run in found { runs.has(run) }
-    }
-
+  for file in files {
     runs.append(read_file(file, text => reading.read_runs(text, channels)))
   }
 

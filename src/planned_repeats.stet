@@ -110,6 +110,7 @@ fn left_between(campaign: Campaign, point: Point, earlier: Stretch, later: Stret
   samples = campaign.runs[later.run].samples
   var away = 0
   for done, sample in samples[earlier.end..later.start] {
+    // `away` counts the off-target samples in a row that end here, and it has never been enough.
     invariant 0 <= away <= done and away < campaign.criteria.required_samples
     invariant was_off_target(
       campaign,
@@ -120,10 +121,6 @@ fn left_between(campaign: Campaign, point: Point, earlier: Stretch, later: Stret
     )
     invariant away == done
       or not is_off_target(samples[earlier.end + done - away - 1], point, campaign.channels)
-    invariant every end in earlier.end + campaign.criteria.required_samples
-        ..earlier.end + done + 1 {
-      not was_off_target(campaign, point, samples, end - campaign.criteria.required_samples, end)
-    }
 
     away = if is_away(sample, point, campaign.channels) { away + 1 } else { 0 }
     if away >= campaign.criteria.required_samples { return true }

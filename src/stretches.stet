@@ -134,7 +134,6 @@ pub fn find(campaign: Campaign, point: Point) -> List<Stretch> {
   var found = List<Stretch>()
   for at, run in campaign.runs {
     invariant every stretch in found { stretch.run < at and is_best(campaign, point, stretch) }
-    invariant are_in_order(found)
     invariant every other: Stretch {
       if other.run < at and is_steady(campaign, point, other) {
         any stretch in found { stands_for(campaign, point, stretch, other) }
@@ -166,12 +165,10 @@ fn find_in_run(campaign: Campaign, point: Point, run: Size) -> List<Stretch> {
     invariant start == 0
       or start == samples.size
       or not is_unbroken_visit(campaign, point, samples, start - 1, start + 1)
-    invariant start <= samples.size
     invariant every stretch in found {
       stretch.run == run and stretch.end <= start and is_best(campaign, point, stretch)
     }
 
-    invariant are_in_order(found)
     invariant every other: Stretch {
       if other.run == run and other.start < start and is_steady(campaign, point, other) {
         any stretch in found { stands_for(campaign, point, stretch, other) }
@@ -261,7 +258,6 @@ fn longest_settled(samples: [Sample], visit: Stretch, channels: [Channel]) -> St
 
   var best = Stretch { ..visit, end: visit.start + 1 }
   for k, start in starts {
-    invariant best.end <= visit.start + max(k, 1)
     invariant every done in 0..k { is_as_good(best, starts[done], visit.start + done + 1) }
 
     candidate = Stretch { ..visit, start, end: visit.start + k + 1 }

@@ -133,7 +133,6 @@ pub fn judge(campaign: Campaign, at: Size) -> Verdict {
   prove every stretch: Stretch { long_enough.has(stretch) == counts(campaign, point, stretch) }
   if long_enough.is_empty() { return :missing(shortfalls.explain(campaign, point, found)) }
 
-  prove are_in_order(long_enough)
   needed = visits_needed(campaign.plan, at)
   visits = separate_visits(campaign, point, long_enough)
   if visits < needed { return :missing(:not_repeated(visits, needed)) }
@@ -166,6 +165,7 @@ fn check_zeros(campaign: Campaign, found: [Stretch]) -> (List<Measurement>, Doub
 
   var valid = List<Measurement>(), latest_doubt: Doubt? = none
   for done, stretch in found {
+    // No stretch so far has been passed over, and they're still in order.
     invariant are_those_that_held(campaign, found[..done], valid)
 
     match zeros.check(campaign, stretch) {

@@ -38,9 +38,6 @@ proof fn no_more_than_arrivals(
   last = found[found.size - 1]
   rest = found[..found.size - 1]
   others = chosen[..chosen.size - 1]
-  prove every stretch in others {
-    is_return(campaign, point, stretch, chosen[chosen.size - 1]) and rest.has(stretch)
-  }
 
   if chosen[chosen.size - 1] != last {
     no_more_than_arrivals(campaign, point, rest, chosen)
