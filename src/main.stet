@@ -97,6 +97,9 @@ fn main() -> u8 {
     any load(_) returned made { judged == made }
   }
 
+  // It never ends early, unless the command line or the input can't be used, or asks for help.
+  claim cli.read<Options> called
+  claim after cli.read<Options>(_, _, _, _, _) returned _ { load called }
   claim after load(_) returned _ { assess called }
   claim if load failed _ { result == 2 and io.write_stdout never called }
 
