@@ -29,6 +29,10 @@ SPEC.md leaves these open. Each has the answer that the program gives today.
 5. A steady stretch is never overlooked, so no tunnel time goes on a point that we already have.
 6. Every point that isn't accepted is on the list of repeats once, under its own configuration, and
    no accepted point is.
+7. A point with enough valid visits, whose valid stretches all agree, is accepted.
+8. Every zero and every sample that's supplied counts, even a blank one. A lost zero can hide a
+   drift.
+9. A report ends in an exit code of 0 only if every point is accepted.
 
 ## Other rules that a user would notice
 - A difference that's exactly at a tolerance or a limit is allowed.
@@ -45,6 +49,7 @@ SPEC.md leaves these open. Each has the answer that the program gives today.
   serve both.
 - A zero may share its time with a stretch's first or last sample. One that's timed inside a stretch
   makes it invalid, and so does a blank or out-of-range zero reading on a channel with a drift limit.
+- If a stretch has only one sample, a zero at that sample's time counts as the one before it.
 - A channel with no drift limit has no zero subtracted when repeats are compared.
 - A point that's doubtful for its zeros shows the fault of its latest invalid stretch.
 - Names are matched exactly, apart from spaces around them. A channel can't be named `point`,
@@ -52,5 +57,6 @@ SPEC.md leaves these open. Each has the answer that the program gives today.
 - Runs, files and zeros may come in any order, but a run's times have to rise. Neighboring pieces
   with the same run name and configuration are one run, even across files.
 - These are refused: runs that overlap in time, two zeros at one time, two points or channels with
-  one name, an empty plan, an empty range, no set channel, and a target for a measured channel.
+  one name, an empty plan, an empty range, no set channel, and a target for a measured channel. The
+  library also refuses a run with no samples, and targets or readings that don't match the channels.
 - Configurations to repeat come in the order of their first such point in the plan.

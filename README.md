@@ -89,20 +89,42 @@ All the samples are held in memory. Three million samples of eight channels, aga
 one configuration, took 15 s and 550 MB.
 
 ## What's proved, and what's tested
-These are proved of `Campaign.new` and `assess`, for every input on which they return:
-- An accepted point has a steady stretch, as defined above.
-- Every stretch that's accepted is valid, and none of its samples lies between two neighboring zeros
-  that drifted too far.
-- Every sample in an accepted stretch was recorded in the point's configuration.
-- An accepted point's stretches agree with each other, and no valid stretch that the search found is
-  left out of that comparison.
-- A point with no steady stretch is missing. One that has a steady stretch never is, unless it's a
-  later listing of a condition.
+**Proved of `Campaign.new`:**
+- It refuses its inputs just when they don't fit together, as with runs that overlap in time.
+- The campaign has the criteria, channels, plan and zeros that it was given, with none lost, changed
+  or added.
+- It has each sample once, in order of time, under the run name and configuration that it came with.
+  Neighboring pieces of a run are joined, and nothing else is.
+
+**Proved of `assess`:**
+- Each point gets just the status that "How a point is judged" gives it, planned repeats and
+  `ignore_runs` included. So a point with enough valid visits is accepted if its valid stretches
+  agree, and otherwise never.
+- An accepted point comes with all of its valid stretches, and no others. Each is steady and long
+  enough, and was recorded in the point's configuration.
+- No sample of an accepted stretch lies between two neighboring zeros that drifted too far.
+- A point that has a steady stretch is never missing, unless it's a later listing of a condition.
 - Each point that isn't accepted is listed to repeat once, under its own configuration, and no
   accepted point is.
 
-These are only tested, mostly against a slow model that tries every window: that a point is doubtful
-only for the reasons above, that the search gives just the longest stretch of every spell, and the
-counting of visits for planned repeats. Reading CSV, refusing bad input, the reasons given and the
-printed report are tested by examples. Indexes and arithmetic that aren't proved safe are checked at
-run time.
+**Proved of the command:**
+- It judges by the `--required-samples` and `--max-gap` that it was given, and loses no channel,
+  point, zero or sample between reading the CSV and judging.
+- It then prints the library's report, and exits with 0 if every point was accepted and with 1 if
+  not, or with 3 if the report couldn't be written.
+- If a file can't be used, it exits with 2, and writes no report.
+
+**Where the proofs stop.** They begin at the records that are read from CSV and the parsed options,
+and end at the verdicts and the list of repeats. They cover the calls that return. That none panics
+isn't proved: indexes and arithmetic that aren't proved safe are checked at run time, and a failed
+check stops the program with no report.
+
+**Only tested:**
+- Reading CSV: that each row becomes the right record, on generated files, and that bad cells and
+  columns are refused, by examples.
+- That each option's file is the one that's read, and that the report shows the verdicts and the
+  repeats, with its configurations in order. The library and the command are compared with a slow
+  model, on generated campaigns that have five channels, several files of samples, planned repeats
+  and `ignore_runs`.
+- The details of why a point is doubtful or missing, the wording of refusals, and the report's
+  layout, by examples.
