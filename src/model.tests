@@ -1,6 +1,5 @@
 // Compares the library, from its CSV input on, with a slow model that tries every window. The model
 // is written from SPEC.md and README.md, in whole numbers, and calls nothing of the library's.
-import arrays
 import random
 import ./assessment { assess }
 import ./campaign { Campaign }
@@ -387,7 +386,7 @@ pub fn World.busy(seed: Int) -> World {
   settings = Settings {
     required: 1 + rng.below(4),
     max_gap: 2 + rng.below(3),
-    ignored: arrays.map([0; 3], _ => RunName.of(rng.below(8))),
+    ignored: [RunName.of(rng.below(8)), RunName.of(rng.below(8)), RunName.of(rng.below(8))],
   }
 
   World.record(outer_zero + steps + outer_zero, settings)
