@@ -129,6 +129,23 @@ test "criteria that are left out or make no sense are refused" with scenarios {
   })
 }
 
+// The first file of zeros shows a drift, which would go unseen if the second took its place.
+test "an option that's given twice is refused" with scenarios {
+  with_example(() => {
+    record_one_point(["10", "11", "12", "13", "14"])
+    write_zeros("20,clean,9,0\n")
+    write_file("more", "time,configuration,lift,drag\n0,clean,0,0\n99,clean,0,0\n")
+    (option, value) = each(
+      ("--zeros", "more"),
+      ("--plan", "plan"),
+      ("--channels", "channels"),
+      ("--required-samples", "1"),
+      ("--max-gap", "9"),
+    )
+    expect tunnel("{option} {value} samples") == refusal("{option} was given twice (see --help)")
+  })
+}
+
 // In each case the first and the last zero agree, so losing the one between would accept the point.
 test "a zero with blank cells still counts" with scenarios {
   with_example(() => {
