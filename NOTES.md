@@ -59,4 +59,5 @@ SPEC.md leaves these open. Each has the answer that the program gives today.
 - These are refused: runs that overlap in time, two zeros at one time, two points or channels with
   one name, an empty plan, an empty range, no set channel, and a target for a measured channel. The
   library also refuses a run with no samples, and targets or readings that don't match the channels.
+- An option that's given twice is refused, so all the zeros have to be in one file.
 - Configurations to repeat come in the order of their first such point in the plan.

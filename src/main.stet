@@ -113,7 +113,8 @@ fn main() -> u8 {
     }
   }
 
-  options = cli.read<Options>("tunnel") catch e { return cli.report(e) }
+  // Otherwise a second --zeros or --plan would silently take the place of the first.
+  options = cli.read<Options>("tunnel", reject_repeats: true) catch e { return cli.report(e) }
   loaded = load(options) catch e {
     message = match e {
       io.Error(failure) => "{failure.unquoted()}"
