@@ -45,6 +45,22 @@ test "gusts and lost readings don't make a repeat" {
   }
 }
 
+// Two steady spells in one run, with the speed reading this between them.
+fn interrupted_by(speed: inputs.Reading) -> List<Run> {
+  var between = steady(13)
+  for edit sample in between { sample.readings[0] = speed }
+  [run("1", steady(10) + between + steady(16))]
+}
+
+test "a reading beyond the instrument's range doesn't make a repeat" {
+  expect second_listing(interrupted_by(each<inputs.Reading>(-9999, -0.01, 80.01, 999999)))
+    == :missing(:not_repeated(1, 2))
+}
+
+test "turning the wind off and on again makes a repeat" {
+  expect second_listing(interrupted_by(0)) is :accepted(_)
+}
+
 test "a repeat between drifted zeros is doubtful" {
   expect second_listing(
     [run("1", steady(10)), run("2", steady(30))],
