@@ -29,12 +29,25 @@ table Instrument | is_set: Bool | low: Int | high: Int | tolerance: Int | drift:
 // When a zero is read, beside the samples around it.
 type Timing = with_last | between | with_next
 
+// What an instrument gives when it has no good reading.
+type Loss = blank | below_range | at_low | at_high | above_range
+
+fn Loss.reading(self, instrument: Instrument) -> Int? {
+  match self {
+    :blank => none
+    :below_range => instrument.low - 1
+    :at_low => instrument.low
+    :at_high => instrument.high
+    :above_range => instrument.high + 1
+  }
+}
+
 type Step =
   | dwell(Angle, Level, Length)  // The level is the lift's.
   | set_speed(Speed)
   | set_drag(Level)
   | set_heat(Level)
-  | lost_reading(Angle, Instrument)
+  | lost_reading(Angle, Instrument, Loss)
   | pause
   | new_run(RunName)
   | new_file
@@ -95,8 +108,8 @@ fn World.apply(edit self, step: Step) {
     :set_speed(speed) => @now.readings = changed(@now.readings, :speed, speed)
     :set_drag(drag) => @now.readings = changed(@now.readings, :drag, drag)
     :set_heat(heat) => @now.readings = changed(@now.readings, :heat, heat)
-    :lost_reading(angle, lost) =>
-      @sample(changed(changed(@now.readings, :alpha, angle), lost, none))
+    :lost_reading(angle, lost, loss) =>
+      @sample(changed(changed(@now.readings, :alpha, angle), lost, loss.reading(lost)))
     :pause => @now.time += 2
     :new_run(name) => @now.name = name
     :new_file => @now.file += 1
@@ -145,10 +158,12 @@ fn World.plan(self) -> List<Planned> {
   plan
 }
 
-// A blank reading isn't off target.
+// A reading that's blank or beyond the range isn't off target.
 fn is_away(row: Row, point: Planned) -> Bool {
   [(Instrument.speed, point.speed), (Instrument.alpha, point.angle)].any(((instrument, target)) => {
-    row.readings[Int(instrument)] is some(value) and (value - target).abs() > instrument.tolerance
+    row.readings[Int(instrument)] is some(value)
+      and instrument.low <= value <= instrument.high
+      and (value - target).abs() > instrument.tolerance
   })
 }
 
@@ -365,10 +380,13 @@ fn real_outcome(campaign: Campaign, verdict: verdicts.Verdict) -> Outcome {
   }
 }
 
-fn expect_same_verdicts(world: World) {
+fn real_outcomes(world: World) -> List<Outcome> {
   campaign = real_campaign(world)
-  expect assess(campaign).verdicts.map(verdict => real_outcome(campaign, verdict))
-    == world.plan().map(point => world.outcome(point))
+  assess(campaign).verdicts.map(verdict => real_outcome(campaign, verdict))
+}
+
+fn expect_same_verdicts(world: World) {
+  expect real_outcomes(world) == world.plan().map(point => world.outcome(point))
 }
 
 const outer_zero: List<Step> = [:zero(1, none, :between)]
@@ -399,7 +417,7 @@ fn busy_step(edit rng: random.Rng) -> Step {
     0 => :set_speed(3 + rng.below(2))
     1 => :set_drag(rng.below(6))
     2 => :set_heat(rng.below(6))
-    3 => :lost_reading(rng.below(4), instrument)
+    3 => :lost_reading(rng.below(4), instrument, Loss.all[rng.below(5)])
     4 => :pause
     5..=7 => :new_run(rng.below(4))
     8..=9 => :new_file
@@ -428,4 +446,18 @@ test "busy campaigns give each listing every outcome" {
   }
 
   expect seen.size == 3 * 4
+}
+
+// This needs no model. Whatever a reading beyond the range is used for, it shows up here.
+test "a reading beyond its range counts for no more than a blank one" (seed: Int) {
+  var blanks = World.busy(seed), rng = random.new(seed)
+  var markers = copy blanks
+  for at in 0..blanks.rows.size {
+    if rng.below(4) > 0 { continue }
+    faulty = Instrument.all[rng.below(5)]
+    blanks.rows[at].readings[Int(faulty)] = none
+    markers.rows[at].readings[Int(faulty)] = [-9999, faulty.high + 1][rng.below(2)]
+  }
+
+  expect real_outcomes(markers) == real_outcomes(blanks)
 }

@@ -43,10 +43,12 @@ spec fn was_off_target(
     and every at in start..end { is_off_target(samples[at], point, campaign.channels) }
 }
 
+// Only a reading that the instrument can give shows where the tunnel was.
 spec fn is_off_target(sample: Sample, point: Point, channels: [Channel]) -> Bool {
   any at, channel in channels {
     point.targets.get(at) is some(some(target))
       and sample.readings.get(at) is some(some(reading))
+      and channel.low <= reading <= channel.high
       and (reading < target - channel.tolerance or reading > target + channel.tolerance)
   }
 }
