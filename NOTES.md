@@ -42,7 +42,8 @@ SPEC.md leaves these open. Each has the answer that the program gives today.
   text where a number belongs is refused.
 - If a spell on target settles at two levels, only the longer stretch is used, or the later in a tie.
 - Two stretches in one run are separate visits only if the tunnel was off target between them for
-  the required number of samples in a row.
+  the required number of samples in a row. A reading that's blank or beyond its range doesn't show
+  that it was off target, but one at the very end of the range does.
 - Listings of one condition share their stretches, and the earlier listings are satisfied first.
   A later one is missing if there were too few visits, and doubtful if too few were valid.
 - Points with different targets are judged apart, so if their tolerances overlap, one stretch can
