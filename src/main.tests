@@ -104,6 +104,16 @@ test "a hole longer than --max-gap breaks a stretch" with scenarios {
   })
 }
 
+test "a clock in nanoseconds since 1970 doesn't make holes" with scenarios {
+  with_example(() => {
+    times = List.filled_by(9, at => "1799335860.{at}00000499")
+    record_one_point(times.map(time => time[..]))
+    write_zeros("0,clean,0,0\n2e9,clean,0,0\n")
+    expect first_verdict(tunnel("samples", "--required-samples 9 --max-gap 0.1"))
+      == (0, "accepted run 1, 1799335860 s to 1799335860.8 s, 9 samples")
+  })
+}
+
 test "a stretch needs --required-samples" with scenarios {
   with_example(() => {
     record_one_point(["10", "11", "12"])
