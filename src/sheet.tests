@@ -1,3 +1,5 @@
+import random
+
 // Reads a row's column 1, which is named x and has this cell.
 fn with_cell<T: Owned>(cell: Str, read_cell: fn(Sheet) -> T fails Error) -> T {
   text = "id,x\n1,{cell}\n"
@@ -67,4 +69,32 @@ test "a cell that can't be used is refused, with its line and column" {
     line: 2,
     message: "x: can't be blank",
   }
+}
+
+// The digits of a random number of whole units, followed by up to 12 more.
+fn long_number(edit rng: random.Rng) -> (Int, Text) {
+  units = rng.below(Int(10).pow(rng.below(19)))
+  near_a_tie: List<Text> = ["", "4", "49999", "5", "50000", "000", "999"]
+  (units, "{near_a_tie[rng.below(near_a_tie.size)]}{rng.below(Int(10).pow(rng.below(8)))}")
+}
+
+// Writes units and their further digits, with a decimal point or else with an exponent.
+fn spelled(units: Int, further: Str, places: Int, has_exponent: Bool) -> Text {
+  if has_exponent { return "{units}{further}E-{places + further.size}" }
+  scale = Int(10).pow(places)
+  "{units / scale}.{(units % scale).zero_pad(places)}{further}"
+}
+
+test "a number of any length is rounded to the nearest, and away from 0 in a tie" (seed: Int) {
+  var rng = random.new(seed)
+  (units, further) = long_number(edit rng)
+  (sign, factor) = each(("", 1), ("+", 1), ("-", -1))
+  has_exponent = each(false, true)
+  nearest = factor * if further[0] >= '5' { units + 1 } else { units }
+
+  amount = sign + spelled(units, further, 9, has_exponent)
+  expect with_cell(amount, row => row.reading(1))?.units == nearest
+  expect with_cell(amount, row => row.number(1)).units == nearest
+  time = sign + spelled(units, further, 6, has_exponent)
+  expect with_cell(time, row => row.time(1)).units == nearest
 }
