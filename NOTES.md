@@ -37,7 +37,8 @@ SPEC.md leaves these open. Each has the answer that the program gives today.
 ## Other rules that a user would notice
 - A difference that's exactly at a tolerance or a limit is allowed.
 - Numbers are exact decimals within ±1e9. Readings, ranges, targets and means are rounded to 9
-  places, and times to a microsecond. A tolerance or a limit with more places is refused.
+  places, and times to a microsecond. A number in a file that's halfway is rounded away from 0. A
+  tolerance or a limit with more places is refused.
 - A reading that's blank, NaN, infinite or beyond ±1e9 is lost, which breaks a stretch. Any other
   text where a number belongs is refused.
 - If a spell on target settles at two levels, only the longer stretch is used, or the later in a tie.

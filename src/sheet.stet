@@ -1,5 +1,6 @@
 // A CSV text with a header, read a row at a time. Spaces around names and cells don't count.
 import csv
+import decimal
 import ./inputs { Limit, Quantity, Reading, Seconds, Time }
 
 pub data Error { line: Int, message: Text }
@@ -52,17 +53,12 @@ pub fn Sheet.name(self, column: Int) -> Str fails Error {
 pub fn Sheet.reading(self, column: Int) -> Reading? fails Error {
   text = @cell(column)
   if read_rounded<Quantity>(text) is some(number) { return Reading.of(number) }
-  if text.is_empty() or is_number(text) { return none }
+  if text.is_empty() or decimal.split(text) is not none { return none }
   if text.trim_chars(signs).lower_ascii() is "nan" | "inf" | "infinity" { return none }
   fail @error(column, "expected a number or a blank, but found {text}")
 }
 
 const signs = ascii_set("+-")
-
-// Goes by the form alone, since `to_float` refuses a number that's too large for a float.
-fn is_number(text: Str) -> Bool {
-  text.bytes.map(byte => if byte.is_digit() { u8('0') } else { byte }).to_float() is not none
-}
 
 pub fn Sheet.number(self, column: Int) -> Reading fails Error {
   if read_rounded<Quantity>(@cell(column)) is some(number) and Reading.of(number) is some(reading) {
@@ -90,7 +86,26 @@ pub fn Sheet.time(self, column: Int) -> Time fails Error {
   fail @error(column, "expected a number of seconds from -1e12 to 1e12")
 }
 
-// Programs often print all of a float's digits, so extra decimal places are rounded off.
+// Programs often print all of a float's digits, so extra decimal places are rounded off. This goes
+// by the digits, since a float is too short for a time such as 1799335860.100000499.
 fn read_rounded<D: Decimal>(text: Str) -> D? {
-  D.read(text) else D.from_float(try text.to_float(), :half_even)
+  if D.read(text) is some(exact) { return exact }
+
+  written = try decimal.split(text)
+  (digits, scale) = written.significant()
+  kept = digits.size + scale + D.places
+  var units = 0
+  for at in 0..kept {
+    // The first digit isn't 0, so however large the exponent, this soon overflows and ends.
+    shifted = try units.checked_mul(10)
+    units = try shifted.checked_add(digit_at(digits, at))
+  }
+
+  if digit_at(digits, kept) >= 5 { units = try units.checked_add(1) }
+  D.units(if written.is_negative { -units } else { units })
+}
+
+// A number has zeros on both sides of its significant digits.
+fn digit_at(digits: Str, at: Int) -> Int {
+  if digits.get(at) is some(digit) { Int(digit) - '0' } else { 0 }
 }

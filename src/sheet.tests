@@ -48,6 +48,17 @@ test "a number that's too large for a float is a lost reading too" {
   expect with_cell("9".repeat(400), row => row.reading(1)) is none
 }
 
+test "an exponent can be of any length" {
+  huge = "9".repeat(30)
+  expect with_cell(each("1e-{huge}", "0e{huge}", "4.9e-324"), row => row.reading(1)) == 0
+  expect with_cell("1e{huge}", row => row.reading(1)) is none
+  expect with_cell("2.5e0002", row => row.reading(1)) == 250
+}
+
+test "a number that overflows as it's rounded is a lost reading" {
+  expect with_cell(each("", "-") + "9223372036.8547758075", row => row.reading(1)) is none
+}
+
 test "a cell that can't be used is refused, with its line and column" {
   expect with_cell("3O.1", row => row.reading(1)) fails Error {
     line: 2,
