@@ -40,7 +40,23 @@ dwells = [condition for condition in CONDITIONS for _ in range(DWELL)]
 rows = (f"1,clean,{at + 1},{speed},{alpha}{',0.12' * len(TAPS)}\n" for at, (speed, alpha) in enumerate(dwells))
 write("samples.csv", f"run,configuration,time,speed,alpha,{','.join(TAPS)}\n{''.join(rows)}")
 
-totals = "1000 accepted, 0 doubtful, 0 missing."
-first = seconds_to_judge(SPEED + ALPHA + MEASURED, CONDITIONS, totals)
-last = seconds_to_judge(MEASURED + SPEED + ALPHA, CONDITIONS, totals)
-assert last < 4 * first, f"{last:.1f} s with the set channels last, and {first:.1f} s with them first"
+# Judging one point costs little more than reading the files. A point that's missing is looked for
+# twice, the second time to say why.
+reading = seconds_to_judge(SPEED + ALPHA + MEASURED, CONDITIONS[:1], "1 accepted, 0 doubtful, 0 missing.")
+ORDERS = {
+    "first": SPEED + ALPHA + MEASURED,
+    "last": MEASURED + SPEED + ALPHA,
+    "apart": SPEED + MEASURED + ALPHA,
+}
+PLANS = {
+    "1000 accepted, 0 doubtful, 0 missing.": CONDITIONS,
+    "0 accepted, 0 doubtful, 1000 missing.": [(speed, alpha + 0.5) for speed, alpha in CONDITIONS],
+}
+slow = []
+for order, channels in ORDERS.items():
+    for totals, conditions in PLANS.items():
+        seconds = seconds_to_judge(channels, conditions, totals)
+        if seconds > 6 * reading:
+            slow.append(f"{seconds:.1f} s with the set channels {order}: {totals}")
+
+assert not slow, f"reading took {reading:.1f} s, but judging took {slow}"
