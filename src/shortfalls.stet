@@ -1,7 +1,7 @@
 // Says why a point is missing, so that the rerun doesn't go the same way.
 import ./campaign { Campaign }
-import ./inputs { Channel, Point, Sample }
-import ./stretches { Stretch, is_in_range, is_on_target }
+import ./inputs { Point }
+import ./stretches { Stretch, is_at, is_in_range, targets_of }
 
 pub type Shortfall =
   | not_run
@@ -14,12 +14,13 @@ pub type Shortfall =
 pub fn explain(campaign: Campaign, point: Point, found: [Stretch]) -> Shortfall {
   claim result is not :not_repeated(_, _)
 
+  targets = targets_of(point, campaign.channels)
   var was_run = false, was_on_target = false, unreadable = Set<Size>()
   for run in campaign.runs {
     if not point.draws_on(run) { continue }
     was_run = true
     for sample in run.samples {
-      if not is_at(sample, point, campaign.channels) { continue }
+      if not is_at(sample, targets, campaign.channels) { continue }
       was_on_target = true
       for at, channel in campaign.channels {
         is_readable = sample.readings[at] is some(reading) and is_in_range(reading, channel)
@@ -32,14 +33,4 @@ pub fn explain(campaign: Campaign, point: Point, found: [Stretch]) -> Shortfall 
   if not was_on_target { return :never_on_target }
   longest = found.map(stretch => stretch.size()).max() else 0
   :too_short(longest, unreadable.keys().sorted())
-}
-
-fn is_at(sample: Sample, point: Point, channels: [Channel]) -> Bool {
-  for at, channel in channels {
-    target = point.targets[at] else continue
-    reading = sample.readings[at] else return false
-    if not is_on_target(reading, target, channel) { return false }
-  }
-
-  true
 }

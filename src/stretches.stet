@@ -158,6 +158,7 @@ fn find_in_run(campaign: Campaign, point: Point, run: Size) -> List<Stretch> {
   }
 
   samples = campaign.runs[run].samples
+  targets = targets_of(point, campaign.channels)
   var found = List<Stretch>(), start: Size = 0
   while start < samples.size {
     // No steady stretch crosses the end of a visit, so none is lost by going straight on from
@@ -175,6 +176,12 @@ fn find_in_run(campaign: Campaign, point: Point, run: Size) -> List<Stretch> {
       }
     }
 
+    // Nearly every sample is at some other point, which its targets alone are enough to show.
+    if not is_at(samples[start], targets, campaign.channels) {
+      start += 1
+      continue
+    }
+
     end = end_of_visit(campaign, point, samples, start)
     if end == start {
       start += 1
@@ -185,6 +192,30 @@ fn find_in_run(campaign: Campaign, point: Point, run: Size) -> List<Stretch> {
   }
 
   found
+}
+
+// One of a point's targets, with its channel's position.
+pub data Target { channel: Size, value: Reading }
+
+// Leaves out the measured channels, of which a model with pressure taps has hundreds.
+pub fn targets_of(point: Point, channels: [Channel]) -> List<Target> {
+  claim every target in result {
+    target.channel < channels.size and point.targets.get(target.channel) == some(some(target.value))
+  }
+
+  var targets = List<Target>()
+  for channel in 0..channels.size {
+    if point.targets[channel] is some(value) { targets.push(Target { channel, value }) }
+  }
+
+  targets
+}
+
+pub fn is_at(sample: Sample, targets: [Target], channels: [Channel]) -> Bool {
+  targets.all(target => {
+    sample.readings[target.channel] is some(reading)
+      and is_on_target(reading, target.value, channels[target.channel])
+  })
 }
 
 // Returns `start` itself if that sample isn't usable.

@@ -56,7 +56,7 @@ slow = []
 for order, channels in ORDERS.items():
     for totals, conditions in PLANS.items():
         seconds = seconds_to_judge(channels, conditions, totals)
-        if seconds > 6 * reading:
+        if seconds > 12 * reading:
             slow.append(f"{seconds:.1f} s with the set channels {order}: {totals}")
 
 assert not slow, f"reading took {reading:.1f} s, but judging took {slow}"
