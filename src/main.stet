@@ -38,6 +38,7 @@ fn read_file<T: Owned>(file: cli.File, parse: fn(Str) -> T fails sheet.Error) ->
 
 fn read_samples(files: [cli.File], channels: [Channel]) -> List<Run> {
   claim if succeeds { reading.read_runs.calls.size == files.size }
+  claim if reading.read_runs failed _ { fails }  // A spoiled file is never skipped.
   claim if succeeds {
     every reading.read_runs(_, _) returned found {
       every run in found { result.has(run) }
