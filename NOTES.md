@@ -14,10 +14,33 @@ SPEC.md leaves these open. Each has the answer that the program gives today.
    in the stretch are within the tolerance of one level, so they span at most twice the tolerance.
 5. **Is a sample exactly at the end of an instrument's range usable?** No. A saturated instrument
    reads just that, and looks perfectly steady. A zero may be at the end, as a speed of 0 often is.
+   So two zeros from a saturated balance show no drift, and the points between them are accepted.
+   Such zeros could be refused on measured channels, if none of those rests at the end of its range.
 6. **Do two repeats that agree outvote a third?** No. The point stays doubtful until an engineer
    names the run to ignore.
 7. **If the plan lists a condition twice, does one measurement do for both?** No. The second
-   listing is a planned repeat, and needs a visit of its own.
+   listing is a planned repeat, and needs a visit of its own. A new run name is always a new visit,
+   even if the tunnel never moved. A pause within a run never is, even with a zero in it.
+8. **Is a point doubtful if it settles at two levels without leaving its target?** No. Only the
+   longer stretch is used, or the later in a tie, so a lift that holds at 100 and then at 50 is
+   accepted with no mention of the other level. Comparing them would catch a stall, but would also
+   doubt a point that only settled slowly.
+9. **Should a name that matches nothing be an error?** It isn't, so that some of the files can be
+   judged without the rest. But `01` or `1,2` in `ignore_runs` doesn't set run 1 aside, and nor
+   does a column headed `Ignore_runs`. A repeat that's logged under `Clean` is never compared with
+   `clean`, and a plan's `beta` column is passed over if no channel has that name. Each can leave a
+   point accepted. The report could warn of names that it didn't use.
+10. **Can one stretch serve two points whose tolerances overlap?** Yes. Points with different
+    targets are judged apart, so speeds of 30 and 30.1, within 0.2, are both accepted on one stretch.
+11. **Does a later listing need all its visits among the runs that it doesn't ignore?** Yes. If the
+    first listing ignores run 2 and the second ignores run 1, the second is missing, though each
+    has a run to itself. Matching listings to visits would accept it.
+12. **Should a file have to end with a line break?** No, since spreadsheets often leave it off. So
+    a file that was cut short in its last number is read as it stands, and a closing zero of 0.9
+    that's cut to 0 hides a drift.
+13. **Do other projects need to import the library?** We assume not. Its modules are for code in
+    src/, and `stet add` refuses this project. It would need a top-level `pub module`, with the
+    command moved to a folder of its own.
 
 ## Rules that must always hold
 1. A point is never accepted without an unbroken stretch of at least the required number of
@@ -41,25 +64,23 @@ SPEC.md leaves these open. Each has the answer that the program gives today.
   tolerance or a limit with more places is refused.
 - A reading that's blank, NaN, infinite or beyond ±1e9 is lost, which breaks a stretch. Any other
   text where a number belongs is refused.
-- If a spell on target settles at two levels, only the longer stretch is used, or the later in a tie.
 - Two stretches in one run are separate visits only if the tunnel was off target between them for
   the required number of samples in a row. A reading that's blank or beyond its range doesn't show
   that it was off target, but one at the very end of the range does.
 - Listings of one condition share their stretches, and the earlier listings are satisfied first.
   A later one is missing if there were too few visits, and doubtful if too few were valid.
-- Points with different targets are judged apart, so if their tolerances overlap, one stretch can
-  serve both.
 - A zero may share its time with a stretch's first or last sample. One that's timed inside a stretch
   makes it invalid, and so does a blank or out-of-range zero reading on a channel with a drift limit.
 - If a stretch has only one sample, a zero at that sample's time counts as the one before it.
 - A channel with no drift limit has no zero subtracted when repeats are compared.
 - A point that's doubtful for its zeros shows the fault of its latest invalid stretch.
 - Names are matched exactly, apart from spaces around them. A channel can't be named `point`,
-  `configuration`, `ignore_runs`, `run` or `time`. A name in `ignore_runs` needn't match a run.
+  `configuration`, `ignore_runs`, `run` or `time`.
 - Runs, files and zeros may come in any order, but a run's times have to rise. Neighboring pieces
   with the same run name and configuration are one run, even across files.
 - These are refused: runs that overlap in time, two zeros at one time, two points or channels with
   one name, an empty plan, an empty range, no set channel, and a target for a measured channel. The
   library also refuses a run with no samples, and targets or readings that don't match the channels.
+- A file has to be UTF-8, and no two of its columns may share a name, even if they're passed over.
 - An option that's given twice is refused, so all the zeros have to be in one file.
 - Configurations to repeat come in the order of their first such point in the plan.

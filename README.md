@@ -85,8 +85,9 @@ pub fn configurations_to_refit(instruments: Str, plan: Str, samples: Str, zeros:
 `assess` also returns each point's verdict, with its stretches or its reason. `repeats.level` gives
 what an accepted stretch measured, and `report.text` writes the report.
 
-All the samples are held in memory. Three million samples of eight channels, against 1,000 points in
-one configuration, took 15 s and 550 MB.
+All the samples are held in memory, and the time grows with a configuration's samples times its
+points. Three million samples of eight channels, against 1,000 points in one configuration, took
+45 s and 550 MB.
 
 ## What's proved, and what's tested
 **Proved of `Campaign.new`:**
@@ -120,8 +121,9 @@ isn't proved: indexes and arithmetic that aren't proved safe are checked at run 
 check stops the program with no report.
 
 **Only tested:**
-- Reading CSV: that each row becomes the right record, on generated files, and that bad cells and
-  columns are refused, by examples.
+- Reading CSV: that each row becomes the right record and each number is rounded to the nearest, on
+  generated files, and that bad cells and columns are refused, by examples.
+- That an option can't be given twice, and that hundreds of measured channels don't slow the search.
 - That each option's file is the one that's read, and that the report shows the verdicts and the
   repeats, with its configurations in order. The library and the command are compared with a slow
   model, on generated campaigns that have five channels, several files of samples, planned repeats
