@@ -184,6 +184,91 @@ test "input that can't be used is refused, with no report" with scenarios {
   })
 }
 
+const channels_header = "channel,role,low,high,tolerance,drift_limit,repeat_limit\n"
+const short_stretches = "--required-samples 2 --max-gap 1.5"
+
+// A tunnel with only an angle and a lift, whose one point is steady between zeros that hold.
+fn with_small_tunnel(scene: fn()) {
+  scenarios.run(
+    main,
+    autostart: false,
+    files: [
+      ("channels", "{channels_header}alpha,set,-20,25,0.05,,\nlift,measured,-500,500,1,0.5,2\n"),
+      ("plan", "point,configuration,alpha\nP1,clean,4\n"),
+      ("zeros", "time,configuration,lift\n0,,0\n100,,0\n"),
+      ("samples", small_log("1,clean,10,4,100\n1,clean,11,4,100\n")),
+    ],
+    scene,
+  )
+}
+
+fn small_log(rows: Str) -> Text { "run,configuration,time,alpha,lift\n{rows}" }
+
+test "zeros from a saturated balance don't pass as steady" with scenarios {
+  with_small_tunnel(() => {
+    write_file("zeros", "time,configuration,lift\n0,,500\n100,,500\n")
+    stdout = """
+      Point  Configuration  Status    Details
+      P1     clean          doubtful  run 1, 10 s to 11 s: lift is blank or out of range in the zero at 0 s
+
+      0 accepted, 1 doubtful, 0 missing.
+
+      Repeat in clean:
+        P1  alpha 4  doubtful
+
+      """
+    expect tunnel("samples", short_stretches) == CommandResult { exit_code: 1, stdout }
+  })
+}
+
+test "a zero that reaches the end of the range spoils only the points beside it" with scenarios {
+  with_small_tunnel(() => {
+    write_file("plan", "point,configuration,alpha\nP1,clean,4\nP2,clean,8\n")
+    write_file("zeros", "time,configuration,lift\n0,,-499.8\n50,,-499.9\n100,,-500\n")
+    write_file(
+      "samples",
+      small_log("1,clean,10,4,100\n1,clean,11,4,100\n2,clean,60,8,200\n2,clean,61,8,200\n"),
+    )
+    stdout = """
+      Point  Configuration  Status    Details
+      P1     clean          accepted  run 1, 10 s to 11 s, 2 samples
+      P2     clean          doubtful  run 2, 60 s to 61 s: lift is blank or out of range in the zero at 100 s
+
+      1 accepted, 1 doubtful, 0 missing.
+
+      Repeat in clean:
+        P2  alpha 8  doubtful
+
+      """
+    expect tunnel("samples", short_stretches) == CommandResult { exit_code: 1, stdout }
+  })
+}
+
+test "a zero may be at an end that's 0, or at any end with no drift limit" with scenarios {
+  with_small_tunnel(() => {
+    write_file(
+      "channels",
+      "{channels_header}speed,set,0,80,0.2,0.1,\nsuction,measured,-90,0,1,0.5,2\nheat,measured,10,60,1,,\n",
+    )
+    write_file("plan", "point,configuration,speed\nP1,clean,30\n")
+    write_file("zeros", "time,configuration,speed,suction,heat\n0,,0,0,60\n100,,0,0,60\n")
+    write_file(
+      "samples",
+      "run,configuration,time,speed,suction,heat\n1,clean,10,30,-40,20\n1,clean,11,30,-40,20\n",
+    )
+    stdout = """
+      Point  Configuration  Status    Details
+      P1     clean          accepted  run 1, 10 s to 11 s, 2 samples
+
+      1 accepted, 0 doubtful, 0 missing.
+
+      Nothing to repeat.
+
+      """
+    expect tunnel("samples", short_stretches) == CommandResult { exit_code: 0, stdout }
+  })
+}
+
 // A line of the report with single spaces, and without the reason why a point wasn't accepted.
 fn without_reason(line: Str) -> Text {
   words = line.words().list()
