@@ -55,6 +55,7 @@ type Step =
   | zero(Offset, Configuration?, Timing)  // The offset is the lift's.
   | odd_zero(Instrument, Level?)
   | blank_zero(Configuration?)
+  | stuck_zeros(Instrument, Loss, Angle)  // Two that read the same, with a dwell between them.
 
 // The model takes about the third power of the number of samples.
 type Steps = List<Step> where it.size <= 24
@@ -117,6 +118,12 @@ fn World.apply(edit self, step: Step) {
     :zero(lift, own, timing) => @zero(changed([0; 5], :lift, lift), own, timing)
     :odd_zero(odd, level) => @zero(changed([1, 0, 0, 0, 0], odd, level), none, :between)
     :blank_zero(own) => @zero([none; 5], own, :between)
+    :stuck_zeros(stuck, loss, angle) => {
+      readings = changed([1, 0, 0, 0, 0], stuck, loss.reading(stuck))
+      @zero(readings, none, :between)
+      @apply(:dwell(angle, 1, 4))
+      @zero(readings, none, :between)
+    }
   }
 }
 
@@ -233,6 +240,10 @@ fn World.both_zeros(self, window: Window) -> List<Int>? {
     limit = instrument.drift else continue
     (a, b) = (try before.readings[at], try after.readings[at])
     if (a - b).abs() > limit or min(a, b) < instrument.low or max(a, b) > instrument.high {
+      return none
+    }
+
+    if [instrument.low, instrument.high].any(end => end != 0 and (a == end or b == end)) {
       return none
     }
 
@@ -413,7 +424,7 @@ pub fn World.busy(seed: Int) -> World {
 fn busy_step(edit rng: random.Rng) -> Step {
   configuration = Configuration.all[rng.below(2)]
   instrument = Instrument.all[rng.below(5)]
-  match rng.below(36) {
+  match rng.below(37) {
     0 => :set_speed(3 + rng.below(2))
     1 => :set_drag(rng.below(6))
     2 => :set_heat(rng.below(6))
@@ -427,6 +438,7 @@ fn busy_step(edit rng: random.Rng) -> Step {
     14 => :odd_zero(instrument, Level.of(rng.below(7)))
     15 => :blank_zero(none)
     16..=19 => :dwell(rng.below(4), rng.below(6), 1 + rng.below(4))
+    20 => :stuck_zeros(instrument, Loss.all[rng.below(5)], rng.below(4))
     else => :dwell(rng.below(4), 1 + rng.below(2), 1 + rng.below(4))
   }
 }

@@ -25,6 +25,7 @@ pub spec fn justify(campaign: Campaign, point: Point, measurements: [Measurement
       qualifies(campaign, point, measurement.stretch)
         and zeros.hold_around(campaign, measurement.stretch, measurement.zero_before)
         and not zeros.is_touched_by_drift(campaign, measurement.stretch)
+        and not zeros.has_saturated_zero(campaign, measurement)
     }
 }
 

@@ -35,9 +35,25 @@ spec fn is_stable(before: Zero, after: Zero, at: Int, channel: Channel) -> Bool 
   if channel.drift_limit is some(limit) {
     before.readings.get(at) is some(some(a))
       and after.readings.get(at) is some(some(b))
-      and channel.low <= min(a, b)
-      and max(a, b) <= channel.high
+      and can_show_drift(a, channel)
+      and can_show_drift(b, channel)
       and max(a, b) - min(a, b) <= limit
+  }
+}
+
+spec fn can_show_drift(reading: Reading, channel: Channel) -> Bool {
+  if reading == 0 { channel.low <= 0 <= channel.high } else { channel.low < reading < channel.high }
+}
+
+// One of the measurement's zeros was read with an instrument on its stop, which could hide a drift.
+pub spec fn has_saturated_zero(campaign: Campaign, measurement: Measurement) -> Bool {
+  any which in measurement.zero_before..=measurement.zero_before + 1 {
+    campaign.zeros.get(which) is some(zero) and any at, channel in campaign.channels {
+      channel.drift_limit is not none
+        and zero.readings.get(at) is some(some(reading))
+        and reading != 0
+        and (reading == channel.low or reading == channel.high)
+    }
   }
 }
 

@@ -46,7 +46,14 @@ test "another configuration's zero doesn't count" {
 
 test "a zero that's blank or out of range shows nothing" {
   expect check_with([zero(0, none), zero(20, 0)]) == :failed(:unread(0, 2))
-  expect check_with([zero(0, 500), zero(20, 500.1)]) == :failed(:unread(1, 2))
+  expect check_with([zero(0, 499.9), zero(20, 500.1)]) == :failed(:unread(1, 2))
+}
+
+test "a zero at an end of the range shows nothing, but one just inside does" {
+  (end, inside) = each<(Reading, Reading)>((500, 499.999999999), (-500, -499.999999999))
+  expect check_with([zero(0, end), zero(20, inside)]) == :failed(:unread(0, 2))
+  expect check_with([zero(0, inside), zero(20, end)]) == :failed(:unread(1, 2))
+  expect check_with([zero(0, inside), zero(20, inside)]) == :held(0)
 }
 
 test "a channel with no drift limit isn't checked" {
