@@ -12,10 +12,6 @@ SPEC.md leaves these open. Each has the answer that the program gives today.
    subtracted the zeros, comparing repeats subtracts them a second time.
 4. **What is "in tolerance" for a channel with no planned value, such as lift?** All its readings
    in the stretch are within the tolerance of one level, so they span at most twice the tolerance.
-5. **Is a sample exactly at the end of an instrument's range usable?** No. A saturated instrument
-   reads just that, and looks perfectly steady. A zero may be at the end, as a speed of 0 often is.
-   So two zeros from a saturated balance show no drift, and the points between them are accepted.
-   Such zeros could be refused on measured channels, if none of those rests at the end of its range.
 6. **Do two repeats that agree outvote a third?** No. The point stays doubtful until an engineer
    names the run to ignore.
 7. **If the plan lists a condition twice, does one measurement do for both?** No. The second
@@ -56,6 +52,8 @@ SPEC.md leaves these open. Each has the answer that the program gives today.
 8. Every zero and every sample that's supplied counts, even a blank one. A lost zero can hide a
    drift.
 9. A report ends in an exit code of 0 only if every point is accepted.
+10. No point is accepted on a zero that was read at an end of its range other than 0, on a channel
+    with a drift limit.
 
 ## Other rules that a user would notice
 - A difference that's exactly at a tolerance or a limit is allowed.
@@ -71,6 +69,7 @@ SPEC.md leaves these open. Each has the answer that the program gives today.
   A later one is missing if there were too few visits, and doubtful if too few were valid.
 - A zero may share its time with a stretch's first or last sample. One that's timed inside a stretch
   makes it invalid, and so does a blank or out-of-range zero reading on a channel with a drift limit.
+  A zero at an end of the range other than 0 is reported as out of range.
 - If a stretch has only one sample, a zero at that sample's time counts as the one before it.
 - A channel with no drift limit has no zero subtracted when repeats are compared.
 - A point that's doubtful for its zeros shows the fault of its latest invalid stretch.

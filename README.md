@@ -47,8 +47,10 @@ measured channel is within ± its tolerance of one level. Each unbroken spell of
 target gives one stretch, its longest.
 
 A stretch is **valid** if the zeros just before and after it are of its configuration, and differ by
-no more than each drift limit. Valid stretches **agree** if their means, each less the mean of its
-two zeros, differ by no more than each repeat limit.
+no more than each drift limit. On a channel with a drift limit, both zeros have to read strictly
+inside the range, or at an end that is 0. Any other instrument that rests at an end with the wind
+off needs a wider range. Valid stretches **agree** if their means, each less the mean of its two
+zeros, differ by no more than each repeat limit.
 
 | Status | When |
 |-|-|
@@ -104,6 +106,8 @@ points. Three million samples of eight channels, against 1,000 points in one con
 - An accepted point comes with all of its valid stretches, and no others. Each is steady and long
   enough, and was recorded in the point's configuration.
 - No sample of an accepted stretch lies between two neighboring zeros that drifted too far.
+- No point is accepted on a zero that was read at an end of its range other than 0, on a channel
+  with a drift limit.
 - A point that has a steady stretch is never missing, unless it's a later listing of a condition.
 - Each point that isn't accepted is listed to repeat once, under its own configuration, and no
   accepted point is.

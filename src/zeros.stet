@@ -117,8 +117,10 @@ fn suits(zero: Zero, configuration: Str) -> Bool {
   if zero.configuration is some(own) { own == configuration } else { true }
 }
 
-// Unlike a sample, a zero may be at the very end of the range, as a speed of 0 often is.
+// A saturated instrument shows no drift. But unlike a sample, a zero may be at an end of the range
+// that's 0, since an instrument may rest there with the wind off.
 fn reading_of(zero: Zero, at: Size, channel: Channel) -> Reading? {
   reading = try zero.readings[at]
-  if channel.low <= reading <= channel.high { reading } else { none }
+  is_saturated = reading != 0 and (reading == channel.low or reading == channel.high)
+  if channel.low <= reading <= channel.high and not is_saturated { reading } else { none }
 }
