@@ -1,6 +1,7 @@
 // These tests run the real main on a simulated machine.
 import server/scenarios { CommandResult, run_command, write_file }
 import ./model { World }
+import ./naming { Names }
 
 const example_channels: Str = embed "../example/channels.csv"
 const example_plan: Str = embed "../example/plan.csv"
@@ -374,6 +375,23 @@ test "warnings come by kind, and configurations by time, before the repeats" wit
 
       """
     expect tunnel("late early", short_stretches) == CommandResult { exit_code: 1, stdout }
+  })
+}
+
+fn judge_files(given: naming.Files) -> CommandResult {
+  write_file("plan", given.plan)
+  for at, text in given.samples { write_file("log{at}", text) }
+  tunnel(List.filled_by(given.samples.size, at => "log{at}").join(" "), short_stretches)
+}
+
+test "unused names add just their warnings to the report" (names: Names) with scenarios {
+  with_small_tunnel(() => {
+    tidy = judge_files(names.files(is_tidy: true))
+    expect tidy.stderr.is_empty() and not tidy.stdout.contains("Warning")
+
+    block = if names.warnings().is_empty() { "" } else { "\n{names.warnings().join("")}" }
+    stdout = tidy.stdout.replace(" missing.\n", " missing.\n{block}")
+    expect judge_files(names.files(is_tidy: false)) == CommandResult { ..tidy, stdout }
   })
 }
 

@@ -315,6 +315,13 @@ pub fn World.report(self) -> List<Text> {
   }
 
   lines.push(counts.map((word, count) => "{count} {word}").join(", ") + ".")
+  for at, point in @plan() {
+    name = point.ignored else continue
+    if not @rows.any(row => row.name == name and row.configuration == point.configuration) {
+      lines.push("Warning: P{at} ignores run {name}, but {point.configuration} has no such run.")
+    }
+  }
+
   for configuration, points in to_repeat { lines += ["Repeat in {configuration}:"] + points }
   lines
 }
