@@ -21,11 +21,6 @@ SPEC.md leaves these open. Each has the answer that the program gives today.
    longer stretch is used, or the later in a tie, so a lift that holds at 100 and then at 50 is
    accepted with no mention of the other level. Comparing them would catch a stall, but would also
    doubt a point that only settled slowly.
-9. **Should a name that matches nothing be an error?** It isn't, so that some of the files can be
-   judged without the rest. But `01` or `1,2` in `ignore_runs` doesn't set run 1 aside, and nor
-   does a column headed `Ignore_runs`. A repeat that's logged under `Clean` is never compared with
-   `clean`, and a plan's `beta` column is passed over if no channel has that name. Each can leave a
-   point accepted. The report could warn of names that it didn't use.
 10. **Can one stretch serve two points whose tolerances overlap?** Yes. Points with different
     targets are judged apart, so speeds of 30 and 30.1, within 0.2, are both accepted on one stretch.
 11. **Does a later listing need all its visits among the runs that it doesn't ignore?** Yes. If the
@@ -54,6 +49,9 @@ SPEC.md leaves these open. Each has the answer that the program gives today.
 9. A report ends in an exit code of 0 only if every point is accepted.
 10. No point is accepted on a zero that was read at an end of its range other than 0, on a channel
     with a drift limit.
+11. Every unused column of the plan, configuration of a run and name in `ignore_runs` is warned of,
+    and no name that's used ever is.
+12. A warning never changes a status, the list of repeats or the exit code.
 
 ## Other rules that a user would notice
 - A difference that's exactly at a tolerance or a limit is allowed.
@@ -83,3 +81,7 @@ SPEC.md leaves these open. Each has the answer that the program gives today.
 - A file has to be UTF-8, and no two of its columns may share a name, even if they're passed over.
 - An option that's given twice is refused, so all the zeros have to be in one file.
 - Configurations to repeat come in the order of their first such point in the plan.
+- A column with a blank heading gets no warning, and nor do other files' columns or a zero's
+  configuration. An unused column of the plan gets one even if its cells are empty.
+- A point's ignored runs are warned of as they're written in the cell, and each only once.
+- The report shows a control character in a name as U+FFFD.

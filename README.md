@@ -61,6 +61,19 @@ zeros, differ by no more than each repeat limit.
 If the plan lists a condition again, the second listing needs two separate visits, the third needs
 three, and so on. [NOTES.md](NOTES.md) has the finer rules, and the open questions.
 
+## Warnings
+A name that matches nothing isn't an error, so that some of the files can be judged without the
+rest. But it may be mistyped, so the report warns of it, between the totals and the repeats:
+
+    Warning: the plan's column beta isn't used.
+    Warning: no point is in configuration Clean.
+    Warning: P1 ignores run 01, but clean has no such run.
+
+First come the plan's columns that aren't `point`, `configuration`, `ignore_runs` or a channel, from
+left to right. Then come the configurations that have a run and no planned point, in order of their
+first samples. Last come the names in `ignore_runs` that no run in the point's configuration has, in
+the plan's order. A warning never changes a status, the list of repeats or the exit code.
+
 ## The library
 Every module in src/ but main.stet is the library, which touches no files. Build the records in
 `inputs` yourself, or get them from CSV with `reading`. From a file in src/:
@@ -84,8 +97,8 @@ pub fn configurations_to_refit(instruments: Str, plan: Str, samples: Str, zeros:
 }
 ```
 
-`assess` also returns each point's verdict, with its stretches or its reason. `repeats.level` gives
-what an accepted stretch measured, and `report.text` writes the report.
+`assess` also returns each point's verdict, with its stretches or its reason, and the `warnings`.
+`repeats.level` gives what an accepted stretch measured, and `report.text` writes the report.
 
 All the samples are held in memory, and the time grows with a configuration's samples times its
 points. Three million samples of eight channels, against 1,000 points in one configuration, took

@@ -2,10 +2,12 @@
 import ./campaign { Campaign }
 import ./inputs { Point }
 import ./verdicts { Verdict, is_deserved, judge, justify }
+import ./warnings { Warning }
 
 pub data Assessment {
   verdicts: List<Verdict>,  // One for each point, in the plan's order.
   to_repeat: List<Group>,
+  warnings: List<Warning>,
 }
 
 // The points to repeat in one configuration, by their positions in the plan.
@@ -22,7 +24,11 @@ pub fn assess(campaign: Campaign) -> Assessment {
   claim lists_the_rest(result.to_repeat, campaign.plan, result.verdicts)
 
   judged = List.filled_by(campaign.plan.size, at => judge(campaign, at))
-  Assessment { verdicts: judged, to_repeat: group_repeats(campaign.plan, judged) }
+  Assessment {
+    verdicts: judged,
+    to_repeat: group_repeats(campaign.plan, judged),
+    warnings: warnings.find(campaign),
+  }
 }
 
 // Each point that isn't accepted is listed once, under its own configuration, and nothing else is.

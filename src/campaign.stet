@@ -1,10 +1,11 @@
 // A campaign is all the inputs together, once they're known to fit each other.
-import ./inputs { Channel, Criteria, Point, Run, Sample, Time, Zero, seconds }
+import ./inputs { Channel, Criteria, Plan, Point, Run, Sample, Time, Zero, seconds }
 
 pub type Campaign {
   pub readonly criteria: Criteria,
   pub readonly channels: List<Channel>,
   pub readonly plan: List<Point>,
+  pub readonly unused_columns: List<Text>,  // The plan's.
   pub readonly runs: List<Run>,
   pub readonly zeros: List<Zero>,
 }
@@ -135,13 +136,16 @@ Problem is Shown {
 pub fn Campaign.new(
   criteria: Criteria,
   take channels: List<Channel>,
-  take plan: List<Point>,
+  take plan: Plan,
   take runs: List<Run>,
   take zeros: List<Zero>,
 ) -> Campaign fails Problem {
-  claim succeeds == fit_together(old channels, old plan, old runs, old zeros)
+  claim succeeds == fit_together(old channels, old plan.points, old runs, old zeros)
   claim if succeeds {
-    result.criteria == criteria and result.channels == old channels and result.plan == old plan
+    result.criteria == criteria
+      and result.channels == old channels
+      and result.plan == old plan.points
+      and result.unused_columns == old plan.unused_columns
   }
 
   // No zero is lost, changed or made up. A lost one could hide a drift.
@@ -153,11 +157,18 @@ pub fn Campaign.new(
   }
 
   check_channels(channels)
-  check_plan(plan, channels)
+  check_plan(plan.points, channels)
   for run in runs { check_run(run, channels) }
   zeros.sort_by(zero => zero.time)
   check_zeros(zeros, channels)
-  Campaign { criteria, channels, plan, runs: into_timeline(runs), zeros }
+  Campaign {
+    criteria,
+    channels,
+    plan: take plan.points,
+    unused_columns: take plan.unused_columns,
+    runs: into_timeline(runs),
+    zeros,
+  }
 }
 
 fn check_channels(channels: [Channel]) fails Problem {

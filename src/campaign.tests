@@ -1,7 +1,7 @@
 import ./fixtures { campaign_of, channels, criteria, dwell, point, run, zero }
 
 fn with_channels(take given: List<Channel>) -> Campaign {
-  Campaign.new(criteria, given, [point("P", 0)], [], [])
+  Campaign.new(criteria, given, Plan { points: [point("P", 0)] }, [], [])
 }
 
 fn with_runs(take runs: List<Run>) -> Campaign { campaign_of([point("P", 0)], runs, []) }

@@ -1,6 +1,6 @@
 // A small tunnel for the tests: speed and angle are set, and lift is measured.
 import ./campaign { Campaign }
-import ./inputs { Channel, Criteria, Point, Reading, Run, Sample, Time, Zero }
+import ./inputs { Channel, Criteria, Plan, Point, Reading, Run, Sample, Time, Zero }
 
 pub const criteria = Criteria { required_samples: 3, max_gap: 1 }
 
@@ -44,5 +44,5 @@ pub fn campaign_of(
   take runs: List<Run>,
   take zeros: List<Zero>,
 ) -> Campaign {
-  Campaign.new(criteria, channels, plan, runs, zeros)
+  Campaign.new(criteria, channels, Plan { points: plan }, runs, zeros)
 }

@@ -50,6 +50,11 @@ pub fn Point.draws_on(self, run: Run) -> Bool {
   run.configuration == @configuration and not @ignored_runs.has(run.name)
 }
 
+pub data Plan {
+  points: List<Point>,
+  unused_columns: List<Text> = [],  // The headings that were passed over, if it came from a file.
+}
+
 // A reading is none if the instrument gave nothing.
 pub data Sample { time: Time, readings: List<Reading?> }
 

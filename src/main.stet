@@ -65,7 +65,9 @@ fn load(options: Options) -> Campaign {
   }
 
   claim if succeeds {
-    any reading.read_plan(_, _) returned found { result.plan == found }
+    any reading.read_plan(_, _) returned found {
+      result.plan == found.points and result.unused_columns == found.unused_columns
+    }
   }
 
   claim if succeeds {

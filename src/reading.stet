@@ -1,5 +1,5 @@
 // Reads each kind of input from CSV. Columns are found by name, and any others are passed over.
-import ./inputs { Channel, Limit, Point, Reading, Role, Run, Sample, Zero }
+import ./inputs { Channel, Limit, Plan, Point, Reading, Role, Run, Sample, Zero }
 import ./sheet { Sheet }
 
 // The other files have a column for each channel beside these.
@@ -41,16 +41,16 @@ fn optional_limit(rows: Sheet, column: Int) -> Limit? {
   if rows.cell(column).is_empty() { none } else { rows.limit(column) }
 }
 
-pub fn read_plan(text: Str, channels: [Channel]) -> List<Point> fails sheet.Error {
+pub fn read_plan(text: Str, channels: [Channel]) -> Plan fails sheet.Error {
   var rows = Sheet(text)
   name = rows.column("point")
   configuration = rows.column("configuration")
   ignore_runs = rows.find_column("ignore_runs")
   columns = channel_columns(rows, channels, channel => channel.role == :set)
 
-  var plan = List<Point>()
+  var points = List<Point>()
   while rows.next() {
-    plan.push(Point {
+    points.push(Point {
       name: rows.name(name),
       configuration: rows.name(configuration),
       targets: List.filled_by(channels.size, at => target(rows, try columns[at], channels[at])),
@@ -58,7 +58,7 @@ pub fn read_plan(text: Str, channels: [Channel]) -> List<Point> fails sheet.Erro
     })
   }
 
-  plan
+  Plan { points, unused_columns: rows.other_headings(columns + [name, configuration, ignore_runs]) }
 }
 
 // A target for a measured channel is refused, since passing over it would accept any value.

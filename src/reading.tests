@@ -45,8 +45,15 @@ test "a channel needs a known role and a name of its own" {
 test "a plan is read, whatever the order of its columns" {
   text =
     "alpha,point,note,speed,configuration,ignore_runs\n2,A,x,30,clean,\n-4,B,,30,flaps,7; 9 b;\n"
-  expect read_plan(text, channels)
-    == [point("A", 2), Point { ..point("B", -4, "flaps"), ignored_runs: ["7", "9 b"] }]
+  expect read_plan(text, channels) == Plan {
+    points: [point("A", 2), Point { ..point("B", -4, "flaps"), ignored_runs: ["7", "9 b"] }],
+    unused_columns: ["note"],
+  }
+}
+
+test "a plan's unused columns are all but its own, the channels' and the blank ones" {
+  header = "time,point,, Lift ,lift,configuration,,speed,alpha,ignore_runs, ,run\n"
+  expect read_plan(header, channels).unused_columns == ["time", "Lift", "run"]
 }
 
 test "a plan has a target for each set channel, and no other" {
@@ -225,5 +232,5 @@ test "every row of a plan is read" (rows: List<(Name, Name, Small, List<Name>)>)
     expected.push(Point { ..point(name.text, Reading(alpha), configuration.text), ignored_runs })
   }
 
-  expect read_plan(text, channels) == expected
+  expect read_plan(text, channels) == Plan { points: expected }
 }

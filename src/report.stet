@@ -8,9 +8,11 @@ import ./repeats { Disagreement }
 import ./shortfalls { Shortfall }
 import ./stretches { Stretch }
 import ./verdicts { Verdict }
+import ./warnings { Warning }
 import ./zeros { Fault }
 
-// Every point's verdict, the totals, and last the repeats, where a terminal leaves them in view.
+// Every point's verdict, the totals, any warnings, and last the repeats, where a terminal leaves
+// them in view.
 pub fn text(campaign: Campaign, assessed: Assessment) -> Text {
   var rows: List<List<Text>> = [["Point", "Configuration", "Status", "Details"]]
   for at, point in campaign.plan {
@@ -20,6 +22,11 @@ pub fn text(campaign: Campaign, assessed: Assessment) -> Text {
 
   var out = unicode.format_table(rows, [])
   out.add("\n{totals(assessed.verdicts)}\n")
+  if not assessed.warnings.is_empty() { out.add("\n") }
+  for warning in assessed.warnings {
+    out.add("Warning: {printf.replace_control_chars(unused_name(campaign, warning))}.\n")
+  }
+
   if assessed.to_repeat.is_empty() { out.add("\nNothing to repeat.\n") }
   for group in assessed.to_repeat { out.add("\n{repeat_list(campaign, assessed, group)}") }
   out
@@ -36,6 +43,17 @@ fn totals(judged: [Verdict]) -> Text {
   doubtful = judged.count(verdict => verdict is :doubtful(_))
   missing = judged.count(verdict => verdict is :missing(_))
   "{accepted} accepted, {doubtful} doubtful, {missing} missing."
+}
+
+fn unused_name(campaign: Campaign, warning: Warning) -> Text {
+  match warning {
+    :unused_column(heading) => "the plan's column {heading} isn't used"
+    :unplanned_configuration(configuration) => "no point is in configuration {configuration}"
+    :no_run_to_ignore(at, run) => {
+      point = campaign.plan[at]
+      "{point.name} ignores run {run}, but {point.configuration} has no such run"
+    }
+  }
 }
 
 fn repeat_list(campaign: Campaign, assessed: Assessment, group: Group) -> Text {

@@ -1,6 +1,6 @@
 import ./assessment { assess }
 import ./fixtures { campaign_of, channels, criteria, dwell, point, run, zero }
-import ./inputs { Channel, Reading, Run, Sample, Time, Zero }
+import ./inputs { Channel, Plan, Reading, Run, Sample, Time, Zero }
 
 const good_zeros: List<Zero> = [zero(0, 0), zero(99, 0)]
 const steady_run = run("1", dwell(10, 2, [5, 5, 5]))
@@ -43,6 +43,20 @@ test "a report says when there's nothing to repeat" {
 test "a name can't control the terminal" {
   campaign = campaign_of([point("\u{1b}[2J", 2, "\u{1b}[2J")], [], [])
   expect not text(campaign, assess(campaign)).contains("\u{1b}")
+}
+
+test "a name can't control the terminal from a warning, or break its line" {
+  plan = Plan {
+    points: [Point { ..point("P\t1", 2, "a\nb"), ignored_runs: ["\u{1b}[2J"] }],
+    unused_columns: ["c\r\nd"],
+  }
+
+  campaign = Campaign.new(criteria, channels, plan, [run("1", dwell(10, 2, [5]), "e\u{202e}")], [])
+  expect text(campaign, assess(campaign)).split_text("\n\n").get(2) == """
+    Warning: the plan's column c\u{fffd}\u{fffd}d isn't used.
+    Warning: no point is in configuration e\u{fffd}.
+    Warning: P\u{fffd}1 ignores run \u{fffd}[2J, but a\u{fffd}b has no such run.
+    """
 }
 
 test "each fault in the zeros is explained" {
@@ -90,7 +104,7 @@ fn details_with_drag(
   campaign = Campaign.new(
     criteria,
     channels + [drag],
-    [Point { ..point("P", 2), targets: [30, 2, none, none] }],
+    Plan { points: [Point { ..point("P", 2), targets: [30, 2, none, none] }] },
     runs,
     [
       Zero { time: 0, readings: [0, 0, 0, 0] },

@@ -36,6 +36,16 @@ pub fn Sheet.column(self, name: Str) -> Int fails Error {
   @find_column(name) else fail Error { line: @rows.line, message: "there's no column named {name}" }
 }
 
+// The headings of all but these columns, from left to right, without any that are blank.
+pub fn Sheet.other_headings(self, columns: [Int?]) -> List<Text> {
+  var others = List<Text>()
+  for column, heading in @rows.names {
+    if not columns.has(column) and not heading.is_empty() { others.push(heading) }
+  }
+
+  others
+}
+
 // A failure for one of the current row's cells.
 pub fn Sheet.error(self, column: Int, message: Str) -> Error {
   Error { line: @rows.line, message: "{@rows.names[column]}: {message}" }
