@@ -124,18 +124,21 @@ points. Three million samples of eight channels, against 1,000 points in one con
 - A point that has a steady stretch is never missing, unless it's a later listing of a condition.
 - Each point that isn't accepted is listed to repeat once, under its own configuration, and no
   accepted point is.
+- There's one warning for each configuration that has a run and no point, for each run that a point
+  ignores and its configuration doesn't have, and for each of the plan's `unused_columns`. There are
+  no others. Finding the unused columns in the CSV is only tested.
 
 **Proved of the command:**
 - It judges by the `--required-samples` and `--max-gap` that it was given, and loses no channel,
-  point, zero or sample between reading the CSV and judging.
+  point, unused column, zero or sample between reading the CSV and judging.
 - It then prints the library's report, and exits with 0 if every point was accepted and with 1 if
   not, or with 3 if the report couldn't be written.
 - If a file can't be used, it exits with 2, and writes no report.
 
 **Where the proofs stop.** They begin at the records that are read from CSV and the parsed options,
-and end at the verdicts and the list of repeats. They cover the calls that return. That none panics
-isn't proved: indexes and arithmetic that aren't proved safe are checked at run time, and a failed
-check stops the program with no report.
+and end at the verdicts, the list of repeats and the warnings. They cover the calls that return. That
+none panics isn't proved: indexes and arithmetic that aren't proved safe are checked at run time,
+and a failed check stops the program with no report.
 
 **Only tested:**
 - Reading CSV: that each row becomes the right record and each number is rounded to the nearest, on
@@ -145,5 +148,8 @@ check stops the program with no report.
   repeats, with its configurations in order. The library and the command are compared with a slow
   model, on generated campaigns that have five channels, several files of samples, planned repeats
   and `ignore_runs`.
+- Which of the plan's columns are unused, and the order and wording of the warnings. On generated
+  files, the command gives the report and the exit code that it would without the unused names, plus
+  a slow model's warnings.
 - The details of why a point is doubtful or missing, the wording of refusals, and the report's
   layout, by examples.

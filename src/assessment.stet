@@ -22,6 +22,7 @@ pub fn assess(campaign: Campaign) -> Assessment {
   }
 
   claim lists_the_rest(result.to_repeat, campaign.plan, result.verdicts)
+  claim warnings.are_just_those_due(campaign, result.warnings)
 
   judged = List.filled_by(campaign.plan.size, at => judge(campaign, at))
   Assessment {
