@@ -1,37 +1,7 @@
 # Notes
 
 ## Open questions
-SPEC.md leaves these open. Each has the answer that the program gives today.
-
-1. **Can a rerun rescue a point that zero drift invalidated?** Yes. Drift invalidates what was
-   measured between those two zeros, and the point is doubtful until it's measured between good
-   ones. Otherwise the list of repeats could never be cleared.
-2. **Does drift add up over several zeros?** No. Each zero is compared with the next one only. Slow
-   creep is taken out when repeats are compared, since each has its own zeros subtracted.
-3. **Are the samples raw, on the same scale as the zeros?** We assume so. If the logger has already
-   subtracted the zeros, comparing repeats subtracts them a second time.
-4. **What is "in tolerance" for a channel with no planned value, such as lift?** All its readings
-   in the stretch are within the tolerance of one level, so they span at most twice the tolerance.
-6. **Do two repeats that agree outvote a third?** No. The point stays doubtful until an engineer
-   names the run to ignore.
-7. **If the plan lists a condition twice, does one measurement do for both?** No. The second
-   listing is a planned repeat, and needs a visit of its own. A new run name is always a new visit,
-   even if the tunnel never moved. A pause within a run never is, even with a zero in it.
-8. **Is a point doubtful if it settles at two levels without leaving its target?** No. Only the
-   longer stretch is used, or the later in a tie, so a lift that holds at 100 and then at 50 is
-   accepted with no mention of the other level. Comparing them would catch a stall, but would also
-   doubt a point that only settled slowly.
-10. **Can one stretch serve two points whose tolerances overlap?** Yes. Points with different
-    targets are judged apart, so speeds of 30 and 30.1, within 0.2, are both accepted on one stretch.
-11. **Does a later listing need all its visits among the runs that it doesn't ignore?** Yes. If the
-    first listing ignores run 2 and the second ignores run 1, the second is missing, though each
-    has a run to itself. Matching listings to visits would accept it.
-12. **Should a file have to end with a line break?** No, since spreadsheets often leave it off. So
-    a file that was cut short in its last number is read as it stands, and a closing zero of 0.9
-    that's cut to 0 hides a drift.
-13. **Do other projects need to import the library?** We assume not. Its modules are for code in
-    src/, and `stet add` refuses this project. It would need a top-level `pub module`, with the
-    command moved to a folder of its own.
+None.
 
 ## Rules that must always hold
 1. A point is never accepted without an unbroken stretch of at least the required number of
@@ -60,11 +30,28 @@ SPEC.md leaves these open. Each has the answer that the program gives today.
   tolerance or a limit with more places is refused.
 - A reading that's blank, NaN, infinite or beyond ±1e9 is lost, which breaks a stretch. Any other
   text where a number belongs is refused.
+- Samples are taken to be raw, on the same scale as the zeros. If the logger has already subtracted
+  the zeros, comparing repeats subtracts them a second time.
+- A measured channel is in tolerance if its readings in a stretch span at most twice the tolerance.
+- Of two levels in one spell on target, only the longer is used, or the later in a tie. The report
+  doesn't mention the other.
+- Points with different targets are judged apart, so one stretch can serve two whose tolerances
+  overlap.
+- Two repeats that agree don't outvote a third. The point stays doubtful until an engineer names the
+  run to ignore.
+- A condition that's listed again is a planned repeat, and needs a visit of its own. A new run name
+  is always a new visit, even if the tunnel never moved. A pause within a run never is, even with a
+  zero in it.
 - Two stretches in one run are separate visits only if the tunnel was off target between them for
   the required number of samples in a row. A reading that's blank or beyond its range doesn't show
   that it was off target, but one at the very end of the range does.
 - Listings of one condition share their stretches, and the earlier listings are satisfied first.
   A later one is missing if there were too few visits, and doubtful if too few were valid.
+- A later listing needs all its visits among the runs that it doesn't ignore. If the first listing
+  ignores run 2 and the second ignores run 1, the second is missing.
+- Bad zeros invalidate only what was measured beside them, so a rerun between good ones rescues the
+  point. The invalid stretch isn't compared with it.
+- Each zero is compared with the next one only, so drift doesn't add up over several.
 - A zero may share its time with a stretch's first or last sample. One that's timed inside a stretch
   makes it invalid, and so does a blank or out-of-range zero reading on a channel with a drift limit.
   A zero at an end of the range other than 0 is reported as out of range.
@@ -79,9 +66,12 @@ SPEC.md leaves these open. Each has the answer that the program gives today.
   one name, an empty plan, an empty range, no set channel, and a target for a measured channel. The
   library also refuses a run with no samples, and targets or readings that don't match the channels.
 - A file has to be UTF-8, and no two of its columns may share a name, even if they're passed over.
+- A file needn't end with a line break, so one that's cut short in its last number is read as it
+  stands.
 - An option that's given twice is refused, so all the zeros have to be in one file.
 - Configurations to repeat come in the order of their first such point in the plan.
 - A column with a blank heading gets no warning, and nor do other files' columns or a zero's
   configuration. An unused column of the plan gets one even if its cells are empty.
 - A point's ignored runs are warned of as they're written in the cell, and each only once.
 - The report shows a control character in a name as U+FFFD.
+- The library is for code in src/. Other projects can't import it.

@@ -59,7 +59,7 @@ zeros, differ by no more than each repeat limit.
 | missing | It has no steady stretch. |
 
 If the plan lists a condition again, the second listing needs two separate visits, the third needs
-three, and so on. [NOTES.md](NOTES.md) has the finer rules, and the open questions.
+three, and so on. [NOTES.md](NOTES.md) has the finer rules.
 
 ## Warnings
 A name that matches nothing isn't an error, so that some of the files can be judged without the
@@ -73,6 +73,12 @@ First come the plan's columns that aren't `point`, `configuration`, `ignore_runs
 left to right. Then come the configurations that have a run and no planned point, in order of their
 first samples. Last come the names in `ignore_runs` that no run in the point's configuration has, in
 the plan's order. A warning never changes a status, the list of repeats or the exit code.
+
+## Limits
+- A point that settles at two levels without leaving its target is judged on the longer alone. So a
+  lift that holds at 100 and then at 50 can be accepted, with no mention of the other level.
+- A file that's cut short in its last number is read as it stands. So a closing zero of 0.9 that's
+  cut to 0 hides a drift.
 
 ## The library
 Every module in src/ but main.stet is the library, which touches no files. Build the records in
