@@ -10,7 +10,8 @@ None.
    lacks a zero before or after it.
 3. Samples from different configurations are never combined.
 4. A point whose valid repeats disagree is never accepted.
-5. A steady stretch is never overlooked, so no tunnel time goes on a point that we already have.
+5. A steady stretch is never overlooked, so no tunnel time goes on a point that we already have. Here
+   and in rules 4 and 7, the stretches of a point with an approach are those that had it.
 6. Every point that isn't accepted is on the list of repeats once, under its own configuration, and
    no accepted point is.
 7. A point with enough valid visits, whose valid stretches all agree, is accepted.
@@ -22,6 +23,9 @@ None.
 11. Every unused column of the plan, configuration of a run and name in `ignore_runs` is warned of,
     and no name that's used ever is.
 12. A warning never changes a status, the list of repeats or the exit code.
+13. A point with an approach is never accepted on a stretch that came from the other side, or from
+    no known side.
+14. How a stretch was approached never changes the status of a point with no approach.
 
 ## Other rules that a user would notice
 - A difference that's exactly at a tolerance or a limit is allowed.
@@ -49,6 +53,13 @@ None.
   A later one is missing if there were too few visits, and doubtful if too few were valid.
 - A later listing needs all its visits among the runs that it doesn't ignore. If the first listing
   ignores run 2 and the second ignores run 1, the second is missing.
+- Points at the same targets with different approaches are judged apart, so one stretch can serve
+  `alpha rising`, `speed falling` and a blank approach at once.
+- A spell's stretch is chosen before its approach is looked at. So if a zero is timed within a spell,
+  and the longest stretch starts after it, a shorter one from before the zero doesn't stand in.
+- Two visits with one approach needn't each have a lead-in. If alpha rises to its target and stays
+  there while the speed leaves and returns, with no zero, that's two rising visits.
+- Any zero cuts the look back short, even one that's blank or has drifted.
 - Bad zeros invalidate only what was measured beside them, so a rerun between good ones rescues the
   point. The invalid stretch isn't compared with it.
 - Each zero is compared with the next one only, so drift doesn't add up over several.
@@ -59,7 +70,9 @@ None.
 - A channel with no drift limit has no zero subtracted when repeats are compared.
 - A point that's doubtful for its zeros shows the fault of its latest invalid stretch.
 - Names are matched exactly, apart from spaces around them. A channel can't be named `point`,
-  `configuration`, `ignore_runs`, `run` or `time`.
+  `configuration`, `ignore_runs`, `approach`, `run` or `time`.
+- An approach has exactly one space before `rising` or `falling`, which are in lower case. The
+  channel's name may have spaces of its own.
 - Runs, files and zeros may come in any order, but a run's times have to rise. Neighboring pieces
   with the same run name and configuration are one run, even across files.
 - These are refused: runs that overlap in time, two zeros at one time, two points or channels with
