@@ -37,6 +37,9 @@ pub data Channel {
   repeat_limit: Limit? = none,  // With none, repeats aren't compared on this channel.
 }
 
+// Which way a set channel moved to reach its target.
+pub type Direction = rising | falling
+
 // Each list of targets or readings below has one item for each channel, in the channels' order.
 
 pub data Point {
