@@ -4,6 +4,27 @@ import ./campaign { Campaign }
 import ./inputs { Channel, Direction, Point, Sample }
 import ./stretches { Stretch, is_on_target }
 
+// Keeps the stretches, which are in order of time, that had the point's approach.
+pub fn keep_approached(campaign: Campaign, point: Point, found: [Stretch]) -> List<Stretch> {
+  approach = point.approach else return found
+  var kept = List<Stretch>(), direction: Direction? = none
+  for at, stretch in found {
+    earliest = start_of_flow(campaign, stretch)
+    if at > 0 and found[at - 1].run == stretch.run and earliest <= found[at - 1].start {
+      // Gusts can split a long run into thousands of stretches, so each looks back only as far as
+      // the one before it, whose direction is known.
+      direction =
+        look_back(campaign, point, approach.channel, stretch, found[at - 1].start) else direction
+    } else {
+      direction = look_back(campaign, point, approach.channel, stretch, earliest)
+    }
+
+    if direction == approach.direction { kept.push(stretch) }
+  }
+
+  kept
+}
+
 // How a channel reached the point's target before a stretch, or none if the samples don't show it.
 pub fn direction_of(
   campaign: Campaign,

@@ -69,6 +69,7 @@ spec fn are_sound_channels(channels: [Channel]) -> Bool {
 spec fn is_sound_plan(plan: [Point], channels: [Channel]) -> Bool {
   plan.size > 0
     and (every point in plan { has_its_targets(point, channels) })
+    and (every point in plan { has_sound_approach(point, channels) })
     and every j in 0..plan.size {
       every i in 0..j { plan[i].name != plan[j].name }
     }
@@ -77,6 +78,10 @@ spec fn is_sound_plan(plan: [Point], channels: [Channel]) -> Bool {
 spec fn has_its_targets(point: Point, channels: [Channel]) -> Bool {
   point.targets.size == channels.size
     and every at, channel in channels { (point.targets[at] is not none) == (channel.role == :set) }
+}
+
+spec fn has_sound_approach(point: Point, channels: [Channel]) -> Bool {
+  if point.approach is some(approach) { channels.get(approach.channel)?.role == :set }
 }
 
 spec fn is_sound_run(run: Run, channels: [Channel]) -> Bool {
@@ -106,6 +111,7 @@ pub type Problem =
   | empty_plan
   | duplicate_point(point: Text)
   | wrong_targets(point: Text)
+  | approach_not_set(point: Text)
   | empty_run(run: Text)
   | wrong_reading_count(time: Time)
   | sample_out_of_order(run: Text, time: Time)
@@ -121,6 +127,7 @@ Problem is Shown {
       :empty_plan => "the plan has no points"
       :duplicate_point(point) => "two points are named {point}"
       :wrong_targets(point) => "point {point} needs a target for each set channel, and no other"
+      :approach_not_set(point) => "point {point} can only have an approach on a set channel"
       :empty_run(run) => "run {run} has no samples"
       :wrong_reading_count(time) => "the readings at {seconds(time)} don't match the channels"
       :sample_out_of_order(run, time) =>
@@ -194,6 +201,9 @@ fn check_plan(plan: [Point], channels: [Channel]) fails Problem {
     if not names.add(point.name) { fail :duplicate_point(point.name) }
     has_target = point.targets.map(target => target is not none)
     if has_target != is_set { fail :wrong_targets(point.name) }
+    if point.approach is some(approach) and is_set.get(approach.channel) != true {
+      fail :approach_not_set(point.name)
+    }
   }
 }
 

@@ -48,6 +48,11 @@ test "a plan that makes no sense is refused" {
   }
 }
 
+test "an approach on a channel that's measured, or isn't there, is refused" {
+  approach = inputs.Approach { channel: each<Size>(2, 3), direction: :rising }
+  expect campaign_of([Point { ..point("P", 0), approach }], [], []) fails :approach_not_set("P")
+}
+
 test "a sample can't be counted twice" {
   expect with_runs([run("1", dwell(10, 0, [1, 1]) + dwell(11, 0, [1]))]) fails :sample_out_of_order(
     "1",
@@ -85,6 +90,7 @@ test message {
   :empty_plan                    => "the plan has no points"
   :duplicate_point("P")          => "two points are named P"
   :wrong_targets("P")            => "point P needs a target for each set channel, and no other"
+  :approach_not_set("P")         => "point P can only have an approach on a set channel"
   :empty_run("1")                => "run 1 has no samples"
   :wrong_reading_count(7)        => "the readings at 7 s don't match the channels"
   :sample_out_of_order("1", 7.5) => "run 1: the sample at 7.5 s isn't later than the one before it"

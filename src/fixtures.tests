@@ -1,6 +1,8 @@
 // A small tunnel for the tests: speed and angle are set, and lift is measured.
 import ./campaign { Campaign }
-import ./inputs { Channel, Criteria, Plan, Point, Reading, Run, Sample, Time, Zero }
+import ./inputs {
+  Approach, Channel, Criteria, Direction, Plan, Point, Reading, Run, Sample, Time, Zero,
+}
 
 pub const criteria = Criteria { required_samples: 3, max_gap: 1 }
 
@@ -21,6 +23,11 @@ pub const channels: List<Channel> = [
 // A point at a speed of 30.
 pub fn point(name: Str, alpha: Reading, configuration: Str = "clean") -> Point {
   Point { name, configuration, targets: [30, alpha, none] }
+}
+
+// The same, with the angle rising or falling to it.
+pub fn approached(name: Str, alpha: Reading, direction: Direction) -> Point {
+  Point { ..point(name, alpha), approach: Approach { channel: 1, direction } }
 }
 
 // Samples at a speed of 30, a second apart.

@@ -40,6 +40,9 @@ pub data Channel {
 // Which way a set channel moved to reach its target.
 pub type Direction = rising | falling
 
+// The channel is given by its position.
+pub data Approach { channel: Size, direction: Direction }
+
 // Each list of targets or readings below has one item for each channel, in the channels' order.
 
 pub data Point {
@@ -47,6 +50,7 @@ pub data Point {
   configuration: Text,
   targets: List<Reading?>,
   ignored_runs: List<Text> = [],  // Runs that an engineer has set aside for this point, by name.
+  approach: Approach? = none,     // With none, a stretch serves however it was reached.
 }
 
 pub fn Point.draws_on(self, run: Run) -> Bool {

@@ -10,7 +10,9 @@ import ./stretches { Stretch, are_in_order, is_on_target, is_steady }
 pub spec fn listing(plan: [Point], at: Int) -> Int {
   point = plan.get(at) else return 0
   plan[..at + 1].count(
-    other => other.configuration == point.configuration and other.targets == point.targets
+    other => other.configuration == point.configuration
+      and other.targets == point.targets
+      and other.approach == point.approach
   )
 }
 
@@ -68,7 +70,9 @@ pub fn visits_needed(plan: [Point], at: Size) -> Int {
 
   point = plan[at]
   1 + plan[..at].count(earlier => {
-    earlier.configuration == point.configuration and earlier.targets == point.targets
+    earlier.configuration == point.configuration
+      and earlier.targets == point.targets
+      and earlier.approach == point.approach
   })
 }
 

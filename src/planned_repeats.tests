@@ -1,4 +1,4 @@
-import ./fixtures { campaign_of, dwell, point, run, zero }
+import ./fixtures { approached, campaign_of, dwell, point, run, zero }
 import ./inputs { Run, Zero }
 import ./verdicts { Verdict, judge }
 
@@ -66,4 +66,32 @@ test "a repeat between drifted zeros is doubtful" {
     [run("1", steady(10)), run("2", steady(30))],
     [zero(0, 0), zero(20, 0), zero(40, 9)],
   ) is :doubtful(:bad_zeros(_, :drifted(1, 2)))
+}
+
+test "the approach is part of the condition" {
+  plan: List<Point> = [
+    approached("A", 2, :rising),
+    approached("B", 2, :falling),
+    point("C", 2),
+    Point { ..point("D", 2), approach: inputs.Approach { channel: 0, direction: :rising } },
+    approached("E", 2, :rising),
+  ]
+  expect List.filled_by(5, at => visits_needed(plan, at)) == [1, 1, 1, 1, 2]
+}
+
+// The verdict on a second rising listing, when run 1 starts below it and goes on like this.
+fn second_rising(take rest: List<Run>) -> Verdict {
+  plan = ["first", "second"].map(name => approached(name, 2, :rising))
+  judge(campaign_of(plan, [run("1", dwell(7, 0, [1, 1, 1]))] + rest, [zero(0, 0), zero(99, 0)]), 1)
+}
+
+test "a return from the other side isn't a repeat of an approach" {
+  expect second_rising([run("1", steady(10) + dwell(13, 4, [9, 9, 9]) + steady(16))])
+    == :missing(:not_repeated(1, 2))
+  expect second_rising([run("1", steady(10) + dwell(13, 0, [1, 1, 1]) + steady(16))])
+    is :accepted(_)
+}
+
+test "a channel keeps its approach while another leaves and returns" {
+  expect second_rising(interrupted_by(20)) is :accepted(_)
 }

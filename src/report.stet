@@ -69,7 +69,13 @@ fn repeat_list(campaign: Campaign, assessed: Assessment, group: Group) -> Text {
 fn targets(campaign: Campaign, point: Point) -> Text {
   var parts = List<Text>()
   for at, channel in campaign.channels {
-    if point.targets[at] is some(target) { parts.push("{channel.name} {amount(target)}") }
+    target = point.targets[at] else continue
+    var part = "{channel.name} {amount(target)}"
+    if point.approach is some(approach) and approach.channel == at {
+      part.add(" {approach.direction}")
+    }
+
+    parts.push(part)
   }
 
   parts.join(", ")
@@ -139,6 +145,8 @@ fn shortfall(campaign: Campaign, reason: Shortfall) -> Text {
       names = unreadable.map(at => campaign.channels[at].name).join(", ")
       if unreadable.is_empty() { length } else { "{length}; blank or out of range: {names}" }
     }
+    :never_approached(approach) =>
+      "steady, but never with {campaign.channels[approach.channel].name} {approach.direction}"
     :not_repeated(visits, needed) => "a planned repeat, with {visits} of {needed} visits made"
   }
 }

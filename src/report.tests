@@ -1,5 +1,5 @@
 import ./assessment { assess }
-import ./fixtures { campaign_of, channels, criteria, dwell, point, run, zero }
+import ./fixtures { approached, campaign_of, channels, criteria, dwell, point, run, zero }
 import ./inputs { Channel, Plan, Reading, Run, Sample, Time, Zero }
 
 const good_zeros: List<Zero> = [zero(0, 0), zero(99, 0)]
@@ -38,6 +38,13 @@ test "a report has the verdicts, the totals and the repeats" {
 test "a report says when there's nothing to repeat" {
   campaign = campaign_of([point("A", 2)], [steady_run], good_zeros)
   expect text(campaign, assess(campaign)).ends_with("0 missing.\n\nNothing to repeat.\n")
+}
+
+test "a point's approach is in its reason, and in the list of repeats" {
+  campaign = campaign_of([approached("A", 2, :falling)], [steady_run], good_zeros)
+  written = text(campaign, assess(campaign))
+  expect written.contains("missing  steady, but never with alpha falling\n")
+  expect written.ends_with("  A  speed 30, alpha 2 falling  missing\n")
 }
 
 test "a name can't control the terminal" {

@@ -1,6 +1,6 @@
 // Says why a point is missing, so that the rerun doesn't go the same way.
 import ./campaign { Campaign }
-import ./inputs { Point }
+import ./inputs { Approach, Point }
 import ./stretches { Stretch, is_at, is_in_range, targets_of }
 
 pub type Shortfall =
@@ -8,11 +8,12 @@ pub type Shortfall =
   | never_on_target
   // `unreadable` has the channels that were blank or out of range at some time on target.
   | too_short(longest: Int, unreadable: List<Size>)
+  | never_approached(Approach)
   | not_repeated(visits: Int, needed: Int)
 
 // `found` has the point's stretches, none of which is long enough.
 pub fn explain(campaign: Campaign, point: Point, found: [Stretch]) -> Shortfall {
-  claim result is not :not_repeated(_, _)
+  claim result is :not_run | :never_on_target | :too_short(_, _)
 
   targets = targets_of(point, campaign.channels)
   var was_run = false, was_on_target = false, unreadable = Set<Size>()

@@ -1,4 +1,5 @@
 // Decides whether a planned point is accepted, doubtful or missing.
+import ./approaches
 import ./campaign { Campaign }
 import ./inputs { Point }
 import ./planned_repeats { are_separate, listing, separate_visits, visits_needed }
@@ -134,11 +135,16 @@ pub fn judge(campaign: Campaign, at: Size) -> Verdict {
   prove every stretch: Stretch { long_enough.has(stretch) == counts(campaign, point, stretch) }
   if long_enough.is_empty() { return :missing(shortfalls.explain(campaign, point, found)) }
 
+  used = approaches.keep_approached(campaign, point, long_enough)
+  if used.is_empty() and point.approach is some(approach) {
+    return :missing(:never_approached(approach))
+  }
+
   needed = visits_needed(campaign.plan, at)
-  visits = separate_visits(campaign, point, long_enough)
+  visits = separate_visits(campaign, point, used)
   if visits < needed { return :missing(:not_repeated(visits, needed)) }
 
-  (valid, latest_doubt) = check_zeros(campaign, long_enough)
+  (valid, latest_doubt) = check_zeros(campaign, used)
   prove are_the_valid_ones(campaign, point, valid)
   prove repeats.all_agree(campaign, valid) == valid_ones_agree(campaign, point)
 

@@ -1,5 +1,5 @@
-import ./fixtures { campaign_of, dwell, point, run, zero }
-import ./inputs { Run, Zero }
+import ./fixtures { approached, campaign_of, dwell, point, run, zero }
+import ./inputs { Approach, Reading, Run, Zero }
 
 const good_zeros: List<Zero> = [zero(0, 0), zero(100, 0)]
 
@@ -99,4 +99,44 @@ test "of several invalid stretches, the latest is reported" {
     [run("1", dwell(10, 2, [5, 5, 5])), run("2", dwell(30, 2, [5, 5, 5]))],
     [zero(0, 9), zero(20, 0)],
   ) == :doubtful(:bad_zeros(first_three(1), :no_zero_after))
+}
+
+// A run that holds another angle, and then has this lift at an angle of 2.
+fn coming_from(alpha: Reading, start: Int, lift: Reading) -> Run {
+  run("{start}", dwell(start, alpha, [0, 0, 0]) + dwell(start + 3, 2, [lift, lift, lift]))
+}
+
+fn rising_verdict(take runs: List<Run>, take given: List<Zero> = good_zeros) -> Verdict {
+  judge(campaign_of([approached("P", 2, :rising)], runs, given), 0)
+}
+
+test "a stretch from the other side, or from none, can't make a point accepted or doubtful" {
+  other = each(coming_from(4, 10, 50), run("1", dwell(10, 2, [50, 50, 50])))
+  expect rising_verdict([other], each<List<Zero>>(good_zeros, []))
+    == :missing(:never_approached(Approach { channel: 1, direction: :rising }))
+  expect rising_verdict([other, coming_from(0, 20, 5)])
+    == :accepted([Measurement { stretch: Stretch { run: 1, start: 3, end: 6 }, zero_before: 0 }])
+}
+
+test "the stretches that had a point's approach still need their zeros, and have to agree" {
+  expect rising_verdict([coming_from(4, 10, 5), coming_from(0, 30, 5)], [zero(0, 0), zero(20, 0)])
+    is :doubtful(:bad_zeros(_, :no_zero_after))
+  expect rising_verdict([coming_from(0, 10, 5), coming_from(0, 20, 9)])
+    is :doubtful(:repeats_disagree(_))
+}
+
+test "a point with an approach and no steady stretch has the usual reason" {
+  expect rising_verdict([]) == :missing(:not_run)
+  expect rising_verdict([run("1", dwell(10, 2, [5, 5]))]) == :missing(:too_short(2, []))
+}
+
+test "an approach lasts through a gust, but not through a zero" {
+  runs: List<Run> = [coming_from(0, 10, 5), run("10", dwell(16, 3, [5]) + dwell(17, 2, [9, 9, 9]))]
+  expect rising_verdict(runs) is :doubtful(:repeats_disagree(_))
+  expect rising_verdict(runs, good_zeros + [zero(16.5, 0)]) is :accepted([_])
+}
+
+test "a spell with a zero in it has the approach of its longest stretch" {
+  runs: List<Run> = [coming_from(0, 10, 5), run("10", dwell(16, 2, [9, 9, 9, 9]))]
+  expect rising_verdict(runs, good_zeros + [zero(15.5, 0)]) is :missing(:never_approached(_))
 }
