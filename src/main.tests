@@ -378,6 +378,188 @@ test "warnings come by kind, and configurations by time, before the repeats" wit
   })
 }
 
+const channels_with_speed =
+  "{channels_header}speed,set,0,80,0.2,,\nalpha,set,-20,25,0.05,,\nlift,measured,-500,500,1,0.5,2\n"
+
+fn judge_sweep(plan: Str, samples: Str) -> CommandResult {
+  write_file("plan", "{plan}\n")
+  write_file("samples", "{samples}\n")
+  tunnel("samples", short_stretches)
+}
+
+test "an overshoot or a gust changes no approach, and a run starts with none" with scenarios {
+  with_small_tunnel(() => {
+    plan = """
+      point,configuration,alpha,approach
+      U12,clean,12,alpha rising
+      D12,clean,12,alpha falling
+      U8,clean,8,alpha rising
+      U20,clean,20,alpha rising
+      """
+    samples = """
+      run,configuration,time,alpha,lift
+      1,clean,10,8,160
+      1,clean,11,8,160
+      1,clean,20,12.3,245
+      1,clean,21,12,240
+      1,clean,22,12,240
+      1,clean,23,12.1,241
+      1,clean,24,12,240
+      1,clean,25,12,240
+      1,clean,26,16,200
+      1,clean,27,16,200
+      2,clean,40,12,170
+      2,clean,41,12,170
+      """
+    stdout = """
+      Point  Configuration  Status    Details
+      U12    clean          accepted  run 1, 21 s to 22 s, 2 samples; run 1, 24 s to 25 s, 2 samples
+      D12    clean          missing   steady, but never with alpha falling
+      U8     clean          missing   steady, but never with alpha rising
+      U20    clean          missing   never on target
+
+      1 accepted, 0 doubtful, 3 missing.
+
+      Repeat in clean:
+        D12  alpha 12 falling  missing
+        U8   alpha 8 rising    missing
+        U20  alpha 20 rising   missing
+
+      """
+    expect judge_sweep(plan, samples) == CommandResult { exit_code: 1, stdout }
+  })
+}
+
+test "only a channel's own good readings show its approach" with scenarios {
+  with_small_tunnel(() => {
+    write_file("channels", channels_with_speed)
+    plan = """
+      point,configuration,speed,alpha,approach
+      A1,clean,30,12,alpha falling
+      A2,clean,30,12,alpha rising
+      S1,clean,30,12,speed rising
+      S2,clean,30,12,speed falling
+      """
+    samples = """
+      run,configuration,time,speed,alpha,lift
+      1,clean,10,0,16,
+      1,clean,11,0,16,
+      1,clean,12,30,-9999,190
+      1,clean,13,30,-9999,190
+      1,clean,14,30,8,160
+      1,clean,15,30,,160
+      1,clean,16,30,8,160
+      1,clean,17,30,12,170
+      1,clean,18,30,12,170
+      """
+    stdout = """
+      Point  Configuration  Status    Details
+      A1     clean          accepted  run 1, 17 s to 18 s, 2 samples
+      A2     clean          missing   steady, but never with alpha rising
+      S1     clean          accepted  run 1, 17 s to 18 s, 2 samples
+      S2     clean          missing   steady, but never with speed falling
+
+      2 accepted, 0 doubtful, 2 missing.
+
+      Repeat in clean:
+        A2  speed 30, alpha 12 rising   missing
+        S2  speed 30 falling, alpha 12  missing
+
+      """
+    expect judge_sweep(plan, samples) == CommandResult { exit_code: 1, stdout }
+  })
+}
+
+test "a zero resets the approach" with scenarios {
+  with_small_tunnel(() => {
+    write_file("zeros", "time,configuration,lift\n0,,0\n20,,0\n60,,0\n100,,0.9\n")
+    plan = """
+      point,configuration,alpha,approach
+      D12,clean,12,alpha falling
+      D8,clean,8,alpha falling
+      U8,clean,8,alpha rising
+      """
+    samples = """
+      run,configuration,time,alpha,lift
+      1,clean,10,16,200
+      1,clean,11,16,200
+      1,clean,30,12,240
+      1,clean,31,12,240
+      1,clean,32,8,160
+      1,clean,33,8,160
+      2,clean,60,4,80
+      2,clean,61,4,80
+      2,clean,62,8,160
+      2,clean,63,8,160
+      """
+    stdout = """
+      Point  Configuration  Status    Details
+      D12    clean          missing   steady, but never with alpha falling
+      D8     clean          accepted  run 1, 32 s to 33 s, 2 samples
+      U8     clean          doubtful  run 2, 62 s to 63 s: lift zero drifted by 0.9 (limit 0.5) from 60 s to 100 s
+
+      1 accepted, 1 doubtful, 1 missing.
+
+      Repeat in clean:
+        D12  alpha 12 falling  missing
+        U8   alpha 8 rising    doubtful
+
+      """
+    expect judge_sweep(plan, samples) == CommandResult { exit_code: 1, stdout }
+  })
+}
+
+test "each approach has its own repeats" with scenarios {
+  with_small_tunnel(() => {
+    plan = """
+      point,configuration,alpha,approach
+      U1,clean,12,alpha rising
+      D1,clean,12,alpha falling
+      D2,clean,12,alpha falling
+      """
+    samples = """
+      run,configuration,time,alpha,lift
+      1,clean,10,8,160
+      1,clean,11,8,160
+      1,clean,12,12,240
+      1,clean,13,12,240
+      1,clean,14,16,200
+      1,clean,15,16,200
+      1,clean,16,12,170
+      1,clean,17,12,170
+      2,clean,30,8,160
+      2,clean,31,8,160
+      2,clean,32,12,245
+      2,clean,33,12,245
+      """
+    stdout = """
+      Point  Configuration  Status    Details
+      U1     clean          doubtful  lift is 5 higher (limit 2) in run 2, 32 s to 33 s, than in run 1, 12 s to 13 s
+      D1     clean          accepted  run 1, 16 s to 17 s, 2 samples
+      D2     clean          missing   a planned repeat, with 1 of 2 visits made
+
+      1 accepted, 1 doubtful, 1 missing.
+
+      Repeat in clean:
+        U1  alpha 12 rising   doubtful
+        D2  alpha 12 falling  missing
+
+      """
+    expect judge_sweep(plan, samples) == CommandResult { exit_code: 1, stdout }
+  })
+}
+
+test "an approach on a measured channel, or in no known direction, is refused" with scenarios {
+  with_small_tunnel(() => {
+    cell = each("lift rising", "alpha up")
+    samples = small_log("1,clean,10,8,160\n1,clean,11,8,160\n1,clean,12,12,240\n1,clean,13,12,240")
+    expect judge_sweep("point,configuration,alpha,approach\nU12,clean,12,{cell}", samples)
+      == refusal(
+        "plan: line 2: approach: expected a set channel's name, a space, and rising or falling"
+      )
+  })
+}
+
 fn judge_files(given: naming.Files) -> CommandResult {
   write_file("plan", given.plan)
   for at, text in given.samples { write_file("log{at}", text) }

@@ -12,6 +12,7 @@ table Name | text: Text {
 // The columns that a plan may have beside `point`, `configuration` and `alpha`.
 table Column  | heading: Text | is_stray: Bool {
   ignore_runs | "ignore_runs" | false
+  approach    | "approach"    | false
   measured    | " lift "      | false
   blank       | ""            | false
   misspelled  | "Ignore_runs" | true

@@ -1,9 +1,11 @@
 // Reads each kind of input from CSV. Columns are found by name, and any others are passed over.
-import ./inputs { Channel, Limit, Plan, Point, Reading, Role, Run, Sample, Zero }
+import ./inputs {
+  Approach, Channel, Direction, Limit, Plan, Point, Reading, Role, Run, Sample, Zero,
+}
 import ./sheet { Sheet }
 
 // The other files have a column for each channel beside these.
-const reserved_names = ["point", "configuration", "ignore_runs", "run", "time"]
+const reserved_names = ["point", "configuration", "ignore_runs", "approach", "run", "time"]
 
 pub fn read_channels(text: Str) -> List<Channel> fails sheet.Error {
   var rows = Sheet(text)
@@ -46,6 +48,7 @@ pub fn read_plan(text: Str, channels: [Channel]) -> Plan fails sheet.Error {
   name = rows.column("point")
   configuration = rows.column("configuration")
   ignore_runs = rows.find_column("ignore_runs")
+  approach = rows.find_column("approach")
   columns = channel_columns(rows, channels, channel => channel.role == :set)
 
   var points = List<Point>()
@@ -55,10 +58,18 @@ pub fn read_plan(text: Str, channels: [Channel]) -> Plan fails sheet.Error {
       configuration: rows.name(configuration),
       targets: List.filled_by(channels.size, at => target(rows, try columns[at], channels[at])),
       ignored_runs: if ignore_runs is some(column) { split_names(rows.cell(column)) } else { [] },
+      approach: if approach is some(column) {
+        optional_approach(rows, column, channels)
+      } else {
+        none
+      },
     })
   }
 
-  Plan { points, unused_columns: rows.other_headings(columns + [name, configuration, ignore_runs]) }
+  Plan {
+    points,
+    unused_columns: rows.other_headings(columns + [name, configuration, ignore_runs, approach]),
+  }
 }
 
 // A target for a measured channel is refused, since passing over it would accept any value.
@@ -66,6 +77,18 @@ fn target(rows: Sheet, column: Int, channel: Channel) -> Reading? {
   if channel.role == :set { return rows.number(column) }
   if rows.cell(column).is_empty() { return none }
   fail rows.error(column, "a channel can only have a target if its role is set")
+}
+
+// A channel's name may have spaces, so the direction is what follows the last one.
+fn optional_approach(rows: Sheet, column: Int, channels: [Channel]) -> Approach? {
+  if rows.cell(column).is_empty() { return none }
+  if rows.cell(column).cut_last(' ') is (name, some(word))
+      and channels.find_where(own => own.name == name and own.role == :set) is some(channel)
+      and Direction.from_name(word) is some(direction) {
+    return Approach { channel, direction }
+  }
+
+  fail rows.error(column, "expected a set channel's name, a space, and rising or falling")
 }
 
 fn split_names(cell: Str) -> List<Text> {

@@ -36,7 +36,7 @@ test "a channel needs a known role and a name of its own" {
     message: "role: expected set or measured",
   }
 
-  name = each("point", "configuration", "ignore_runs", "run", "time")
+  name = each("point", "configuration", "ignore_runs", "approach", "run", "time")
   expect refusal(() => {
     _ = read_channels(channels_header + "{name},set,0,80,0.1,,\n")
   }) == sheet.Error { line: 2, message: "channel: {name} is the name of another column" }
@@ -52,7 +52,7 @@ test "a plan is read, whatever the order of its columns" {
 }
 
 test "a plan's unused columns are all but its own, the channels' and the blank ones" {
-  header = "time,point,, Lift ,lift,configuration,,speed,alpha,ignore_runs, ,run\n"
+  header = "time,point,, Lift ,lift,configuration,,speed,alpha,ignore_runs,approach, ,run\n"
   expect read_plan(header, channels).unused_columns == ["time", "Lift", "run"]
 }
 
@@ -73,6 +73,39 @@ test "a plan has a target for each set channel, and no other" {
   ) fails sheet.Error {
     line: 3,
     message: "lift: a channel can only have a target if its role is set",
+  }
+}
+
+// Reads a plan with this one approach, in a tunnel whose angle has a name of several words.
+fn approach_in(cell: Str) -> Approach? fails sheet.Error {
+  named: List<Channel> = [channels[0], Channel { ..channels[1], name: "rising flap" }, channels[2]]
+  text = "point,configuration,speed,rising flap,approach\nA,clean,30,2,{cell}\n"
+  read_plan(text, named).points[0].approach
+}
+
+test "an approach is blank, or is a set channel and a direction" {
+  expect approach_in(each("", "  ")) is none
+  expect approach_in(" speed rising ") == Approach { channel: 0, direction: :rising }
+  expect approach_in("rising flap falling") == Approach { channel: 1, direction: :falling }
+}
+
+test "any other approach is refused" {
+  cell = each(
+    "speed",
+    "rising",
+    "rising flap",
+    "speed up",
+    "speed Rising",
+    "Speed rising",
+    "speed  rising",
+    "speed\trising",
+    "lift rising",
+    "beta rising",
+    "speed rising;rising flap falling",
+  )
+  expect approach_in(cell) fails sheet.Error {
+    line: 2,
+    message: "approach: expected a set channel's name, a space, and rising or falling",
   }
 }
 
