@@ -1,7 +1,7 @@
 // Finds which side a channel came from to reach a stretch. Near the stall, a wing gives one lift on
 // the way up and another on the way down.
 import ./campaign { Campaign }
-import ./inputs { Channel, Direction, Point, Sample }
+import ./inputs { Approach, Channel, Direction, Point, Sample }
 import ./stretches { Stretch, is_on_target }
 
 // Keeps the stretches, which are in order of time, that had the point's approach.
@@ -25,13 +25,26 @@ pub fn keep_approached(campaign: Campaign, point: Point, found: [Stretch]) -> Li
   kept
 }
 
-// How a channel reached the point's target before a stretch, or none if the samples don't show it.
-pub fn direction_of(
+// Finds the first channel that two stretches approached from opposite sides, and returns the
+// approach that `stretch` had on it.
+pub fn find_opposite(
   campaign: Campaign,
   point: Point,
-  channel: Size,
   stretch: Stretch,
-) -> Direction? {
+  other: Stretch,
+) -> Approach? {
+  for channel, target in point.targets {
+    if target is none { continue }
+    direction = direction_of(campaign, point, channel, stretch) else continue
+    other_direction = direction_of(campaign, point, channel, other) else continue
+    if direction != other_direction { return Approach { channel, direction } }
+  }
+
+  none
+}
+
+// How a channel reached the point's target before a stretch, or none if the samples don't show it.
+fn direction_of(campaign: Campaign, point: Point, channel: Size, stretch: Stretch) -> Direction? {
   look_back(campaign, point, channel, stretch, start_of_flow(campaign, stretch))
 }
 

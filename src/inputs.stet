@@ -40,6 +40,10 @@ pub data Channel {
 // Which way a set channel moved to reach its target.
 pub type Direction = rising | falling
 
+pub fn Direction.opposite(self) -> Direction {
+  if self == :rising { :falling } else { :rising }
+}
+
 // The channel is given by its position.
 pub data Approach { channel: Size, direction: Direction }
 

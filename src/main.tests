@@ -549,6 +549,84 @@ test "each approach has its own repeats" with scenarios {
   })
 }
 
+test "a sweep both ways serves each approach, and a point with none is told why it's doubtful"
+    with scenarios {
+  with_small_tunnel(() => {
+    plan = """
+      point,configuration,alpha,approach
+      U12,clean,12,alpha rising
+      D12,clean,12,alpha falling
+      P12,clean,12,
+      P8,clean,8,
+      """
+    samples = """
+      run,configuration,time,alpha,lift
+      1,clean,10,8,160
+      1,clean,11,8,160
+      1,clean,12,12,240
+      1,clean,13,12,240
+      1,clean,14,16,200
+      1,clean,15,16,200
+      1,clean,16,12,170
+      1,clean,17,12,170
+      1,clean,18,8,160
+      1,clean,19,8,160
+      """
+    stdout = """
+      Point  Configuration  Status    Details
+      U12    clean          accepted  run 1, 12 s to 13 s, 2 samples
+      D12    clean          accepted  run 1, 16 s to 17 s, 2 samples
+      P12    clean          doubtful  lift is 70 higher (limit 2) in run 1, 12 s to 13 s, than in run 1, 16 s to 17 s; alpha was rising in the first and falling in the second
+      P8     clean          accepted  run 1, 10 s to 11 s, 2 samples; run 1, 18 s to 19 s, 2 samples
+
+      3 accepted, 1 doubtful, 0 missing.
+
+      Repeat in clean:
+        P12  alpha 12  doubtful
+
+      """
+    expect judge_sweep(plan, samples) == CommandResult { exit_code: 1, stdout }
+  })
+}
+
+test "repeats with one approach may have been opposite on another channel" with scenarios {
+  with_small_tunnel(() => {
+    write_file("channels", channels_with_speed)
+    plan = """
+      point,configuration,speed,alpha,approach,ignore_runs
+      P1,clean,30,12,alpha rising,
+      P2,clean,30,12,speed rising,3
+      """
+    samples = """
+      run,configuration,time,speed,alpha,lift
+      1,clean,10,20,8,70
+      1,clean,11,20,8,70
+      1,clean,12,30,12,240
+      1,clean,13,30,12,240
+      2,clean,20,40,8,280
+      2,clean,21,40,8,280
+      2,clean,22,30,12,250
+      2,clean,23,30,12,250
+      3,clean,30,20,16,90
+      3,clean,31,20,16,90
+      3,clean,32,30,12,170
+      3,clean,33,30,12,170
+      """
+    stdout = """
+      Point  Configuration  Status    Details
+      P1     clean          doubtful  lift is 10 higher (limit 2) in run 2, 22 s to 23 s, than in run 1, 12 s to 13 s; speed was falling in the first and rising in the second
+      P2     clean          accepted  run 1, 12 s to 13 s, 2 samples
+
+      1 accepted, 1 doubtful, 0 missing.
+
+      Repeat in clean:
+        P1  speed 30, alpha 12 rising  doubtful
+
+      """
+    expect judge_sweep(plan, samples) == CommandResult { exit_code: 1, stdout }
+  })
+}
+
 test "an approach on a measured channel, or in no known direction, is refused" with scenarios {
   with_small_tunnel(() => {
     cell = each("lift rising", "alpha up")

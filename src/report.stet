@@ -1,6 +1,7 @@
 // Writes an assessment for people to read.
 import printf
 import unicode
+import ./approaches
 import ./assessment { Assessment, Group }
 import ./campaign { Campaign }
 import ./inputs { Point, Quantity, seconds }
@@ -17,7 +18,7 @@ pub fn text(campaign: Campaign, assessed: Assessment) -> Text {
   var rows: List<List<Text>> = [["Point", "Configuration", "Status", "Details"]]
   for at, point in campaign.plan {
     verdict = assessed.verdicts[at]
-    rows.push([point.name, point.configuration, status(verdict), details(campaign, verdict)])
+    rows.push([point.name, point.configuration, status(verdict), details(campaign, point, verdict)])
   }
 
   var out = unicode.format_table(rows, [])
@@ -81,7 +82,7 @@ fn targets(campaign: Campaign, point: Point) -> Text {
   parts.join(", ")
 }
 
-pub fn details(campaign: Campaign, verdict: Verdict) -> Text {
+pub fn details(campaign: Campaign, point: Point, verdict: Verdict) -> Text {
   match verdict {
     :accepted(measurements) => measurements
       .map(measurement => {
@@ -90,7 +91,8 @@ pub fn details(campaign: Campaign, verdict: Verdict) -> Text {
       .join("; ")
     :doubtful(:bad_zeros(stretch, fault)) =>
       "{place(campaign, stretch)}: {zero_fault(campaign, fault)}"
-    :doubtful(:repeats_disagree(found)) => disagreement(campaign, found)
+    :doubtful(:repeats_disagree(found)) =>
+      disagreement(campaign, found) + opposite_approaches(campaign, point, found)
     :missing(reason) => shortfall(campaign, reason)
   }
 }
@@ -134,6 +136,14 @@ fn disagreement(campaign: Campaign, found: Disagreement) -> Text {
   limit = channel.repeat_limit else panic("only channels with a limit are compared")
   "{channel.name} is {amount(found.difference)} higher (limit {amount(limit)})"
     + " in {place(campaign, found.highest.stretch)}, than in {place(campaign, found.lowest.stretch)}"
+}
+
+// Rerunning won't settle a disagreement that comes from the approach, so the report points it out.
+fn opposite_approaches(campaign: Campaign, point: Point, found: Disagreement) -> Text {
+  first = approaches.find_opposite(campaign, point, found.highest.stretch, found.lowest.stretch)
+    else return ""
+  name = campaign.channels[first.channel].name
+  "; {name} was {first.direction} in the first and {first.direction.opposite()} in the second"
 }
 
 fn shortfall(campaign: Campaign, reason: Shortfall) -> Text {

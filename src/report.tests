@@ -12,7 +12,7 @@ fn details_of(
   listings: Size = 1,
 ) -> Text {
   campaign = campaign_of(List.filled_by(listings, at => point("{at}", 2)), runs, given)
-  details(campaign, verdicts.judge(campaign, listings - 1))
+  details(campaign, campaign.plan[listings - 1], verdicts.judge(campaign, listings - 1))
 }
 
 test "a report has the verdicts, the totals and the repeats" {
@@ -85,6 +85,33 @@ test "a disagreement names both measurements" {
     == "lift is 3 higher (limit 2) in run 2, 20 s to 22 s, than in run 1, 10 s to 12 s"
 }
 
+// A run that holds this speed and angle, and then has this lift at the point.
+fn coming_from(speed: Reading, alpha: Reading, start: Int, lift: Reading) -> Run {
+  lead_in = List.filled_by(3, at => Sample { time: Time(start + at), readings: [speed, alpha, 0] })
+  run("{start}", lead_in + dwell(start + 3, 2, [lift, lift, lift]))
+}
+
+// What's added to a disagreement, when the lower lift came from below on both channels, and the
+// higher from this speed and angle.
+fn remark_after(speed: Reading, alpha: Reading) -> Text {
+  details_of([coming_from(20, 0, 10, 5), coming_from(speed, alpha, 20, 8)])
+    .trim_prefix("lift is 3 higher (limit 2) in run 20, 23 s to 25 s, than in run 10, 13 s to 15 s")
+}
+
+test remark_after {
+  20, 0 => ""
+  30, 0 => ""
+  20, 4 => "; alpha was falling in the first and rising in the second"
+  30, 4 => "; alpha was falling in the first and rising in the second"
+  40, 4 => "; speed was falling in the first and rising in the second"
+}
+
+test "only the two stretches that are named have their approaches compared" {
+  runs: List<Run> = [steady_run, coming_from(30, 4, 20, 6), coming_from(30, 0, 30, 9)]
+  expect details_of(runs)
+    == "lift is 4 higher (limit 2) in run 30, 33 s to 35 s, than in run 1, 10 s to 12 s"
+}
+
 test "each shortfall is explained" {
   expect details_of([run("1", dwell(10, 2, [5, 5, 9]))]) == "steady for only 2 of 3 samples"
   expect details_of([run("1", dwell(10, 2, [500, 500, 500]))])
@@ -118,7 +145,7 @@ fn details_with_drag(
       Zero { time: 99, readings: [0, 0, closing.0, closing.1] },
     ],
   )
-  details(campaign, verdicts.judge(campaign, 0))
+  details(campaign, campaign.plan[0], verdicts.judge(campaign, 0))
 }
 
 test "a reason names the channel at fault, with its own limit" {
