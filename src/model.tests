@@ -5,6 +5,7 @@ import ./assessment { assess }
 import ./campaign { Campaign }
 import ./inputs { Criteria, MaxGap }
 import ./reading
+import ./report { details }
 import ./verdicts
 
 // So few values that samples, zeros and points often meet, and often land right on a limit.
@@ -25,6 +26,8 @@ table Instrument | is_set: Bool | low: Int | high: Int | tolerance: Int | drift:
   alpha | true  | -9 | 9 | 1 | none | none
   heat  | false | -9 | 9 | 1 | none | 3
 }
+
+type Way = rising | falling
 
 // When a zero is read, beside the samples around it.
 type Timing = with_last | between | with_next
@@ -77,7 +80,16 @@ data Row {
 }
 
 data ZeroRow { time: Int, configuration: Configuration?, readings: Readings }
-data Planned { configuration: Configuration, speed: Int, angle: Int, listing: Int, ignored: Int? }
+
+data Planned {
+  configuration: Configuration,
+  speed: Int,
+  angle: Int,
+  listing: Int,
+  ignored: Int?,
+  approach: (Instrument, Way)?,
+}
+
 data Window { start: Int, end: Int }
 
 pub type World {
@@ -149,6 +161,14 @@ fn World.zero(edit self, readings: Readings, configuration: Configuration?, timi
   @zeros.push(ZeroRow { time: @now.time + Int(timing), configuration, readings })
 }
 
+const approaches: List<(Instrument, Way)?> = [
+  none,
+  (:alpha, :rising),
+  (:alpha, :falling),
+  (:speed, :rising),
+  (:speed, :falling),
+]
+
 // Every condition is planned three times.
 fn World.plan(self) -> List<Planned> {
   var plan = List<Planned>()
@@ -156,7 +176,14 @@ fn World.plan(self) -> List<Planned> {
     for configuration in Configuration.all {
       for speed in 3..=4 {
         for angle in 0..=3 {
-          plan.push(Planned { configuration, speed, angle, listing: at + 1, ignored })
+          plan += approaches.map(approach => Planned {
+            configuration,
+            speed,
+            angle,
+            listing: at + 1,
+            ignored,
+            approach,
+          })
         }
       }
     }
@@ -165,9 +192,11 @@ fn World.plan(self) -> List<Planned> {
   plan
 }
 
+fn Planned.targets(self) -> List<(Instrument, Int)> { [(:speed, @speed), (:alpha, @angle)] }
+
 // A reading that's blank or beyond the range isn't off target.
 fn is_away(row: Row, point: Planned) -> Bool {
-  [(Instrument.speed, point.speed), (Instrument.alpha, point.angle)].any(((instrument, target)) => {
+  point.targets().any(((instrument, target)) => {
     row.readings[Int(instrument)] is some(value)
       and instrument.low <= value <= instrument.high
       and (value - target).abs() > instrument.tolerance
@@ -223,6 +252,40 @@ fn World.stretches(self, point: Planned) -> List<Window> {
       .filter(window => @is_settled(window))
       .max_by(window => (window.end - window.start, window.start))
   })
+}
+
+// How an instrument reached its target before a window.
+fn World.way(self, window: Window, instrument: Instrument, target: Int) -> Way? {
+  first = @rows[window.start]
+  values = @rows[..window.start]
+    .filter(
+      row => row.run == first.run and not @zeros.any(zero => row.time < zero.time <= first.time)
+    )
+    .map(row => row.readings[Int(instrument)])
+
+  var latest: Way? = none
+  for end in @settings.required..=values.size {
+    place = values[end - @settings.required..end]
+    if place.all(
+      it => it is some(value) and instrument.low <= value < target - instrument.tolerance
+    ) {
+      latest = :rising
+    }
+
+    if place.all(
+      it => it is some(value) and target + instrument.tolerance < value <= instrument.high
+    ) {
+      latest = :falling
+    }
+  }
+
+  latest
+}
+
+fn World.serves(self, window: Window, point: Planned) -> Bool {
+  (swept, way) = point.approach else return true
+  point.targets()
+    .any(((instrument, target)) => instrument == swept and @way(window, swept, target) == way)
 }
 
 // Each instrument's sum of the zeros on either side, or none if they don't vouch for the window.
@@ -283,7 +346,7 @@ fn World.visit_count(self, windows: [Window], point: Planned) -> Int {
 type Outcome = accepted(List<(Int, Int)>) | bad_zeros | disagreement | missing
 
 fn World.outcome(self, point: Planned) -> Outcome {
-  found = @stretches(point)
+  found = @stretches(point).filter(window => @serves(window, point))
   valid = found.filter(window => @both_zeros(window) is not none)
   if @visit_count(found, point) < point.listing { return :missing }
   if @visit_count(valid, point) < point.listing { return :bad_zeros }
@@ -310,7 +373,7 @@ pub fn World.report(self) -> List<Text> {
     } else {
       lines.push("P{at} {point.configuration} {status(outcome)}")
       to_repeat.get_or_insert(point.configuration, [])
-        .push("P{at} speed {point.speed}, alpha {point.angle} {status(outcome)}")
+        .push("P{at} {point.condition()} {status(outcome)}")
     }
   }
 
@@ -324,6 +387,18 @@ pub fn World.report(self) -> List<Text> {
 
   for configuration, points in to_repeat { lines += ["Repeat in {configuration}:"] + points }
   lines
+}
+
+fn Planned.condition(self) -> Text {
+  parts = @targets().map(((instrument, target)) => {
+    if @approach is some((swept, way)) and swept == instrument {
+      "{instrument} {target} {way}"
+    } else {
+      "{instrument} {target}"
+    }
+  })
+
+  parts.join(", ")
 }
 
 table status(outcome: Outcome) -> Str {
@@ -356,9 +431,12 @@ pub fn World.files(self) -> Files {
     )
   }
 
-  var plan = "point,configuration,alpha,speed,ignore_runs\n"
+  var plan = "point,configuration,alpha,speed,ignore_runs,approach\n"
   for at, point in @plan() {
-    plan.add("P{at},{point.configuration},{point.angle},{point.speed},{cell(point.ignored)}\n")
+    approach = point.approach.map(((swept, way)) => "{swept} {way}") else ""
+    plan.add(
+      "P{at},{point.configuration},{point.angle},{point.speed},{cell(point.ignored)},{approach}\n"
+    )
   }
 
   var zeros = "time,configuration,{reading_names}\n"
@@ -454,17 +532,47 @@ test "every verdict of a busy campaign matches the model's" (seed: Int) {
   expect_same_verdicts(World.busy(seed))
 }
 
-test "busy campaigns give each listing every outcome" {
-  var seen = Set<(Int, Text)>()
+test "busy campaigns give each listing every outcome, with an approach and without" {
+  var seen = Set<(Int, Bool, Text)>()
   for seed in 0..40 {
     world = World.busy(seed)
     expect_same_verdicts(world)
     for point in world.plan() {
-      _ = seen.add((point.listing, "{world.outcome(point)}".cut('(').0))
+      _ = seen.add((point.listing, point.approach is none, "{world.outcome(point)}".cut('(').0))
     }
   }
 
-  expect seen.size == 3 * 4
+  expect seen.size == 3 * 2 * 4
+}
+
+// What the details of a disagreement should end with, going by the two stretches that they name.
+fn World.remark(self, point: Planned, reason: Str) -> Text? {
+  named = [") in", "than in"].map(
+    words => @stretches(point).first_where(window => {
+      reason.contains("{words} run {@rows[window.start].name}, {@rows[window.start].time} s")
+    }) else panic("a disagreement names two of the point's stretches")
+  )
+
+  for (instrument, target) in point.targets() {
+    if named.map(window => @way(window, instrument, target)) is [some(first), some(second)]
+        and first != second {
+      return "{instrument} was {first} in the first and {second} in the second"
+    }
+  }
+
+  none
+}
+
+test "a disagreement points out just the opposite approaches that the model finds" (seed: Int) {
+  world = World.busy(seed)
+  campaign = real_campaign(world)
+  for at, point in world.plan() {
+    verdict = verdicts.judge(campaign, at)
+    if verdict is :doubtful(:repeats_disagree(_)) {
+      reason = details(campaign, campaign.plan[at], verdict)
+      expect reason.cut_text("; ").1 == world.remark(point, reason)
+    }
+  }
 }
 
 // This needs no model. Whatever a reading beyond the range is used for, it shows up here.
