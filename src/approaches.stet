@@ -1,24 +1,158 @@
 // Finds which side a channel came from to reach a stretch. Near the stall, a wing gives one lift on
 // the way up and another on the way down.
+part proofs/approaches
+
 import ./campaign { Campaign }
 import ./inputs { Approach, Channel, Direction, Point, Sample }
-import ./stretches { Stretch, is_on_target }
+import ./stretches { Stretch, are_in_order, is_on_target, is_steady }
+
+// The stretch had the point's approach, if the point has one. This shares no code with the search.
+pub spec fn serves(campaign: Campaign, point: Point, stretch: Stretch) -> Bool {
+  if point.approach is some(approach) {
+    was_reached(campaign, point, approach.channel, stretch, approach.direction)
+  }
+}
+
+// One stretch is never passed off as both the way up and the way down.
+pub proof fn none_serves_both_ways(
+  campaign: Campaign,
+  up: Point,
+  down: Point,
+  channel: Size,
+  stretch: Stretch,
+) {
+  require up.targets == down.targets
+  require up.approach == Approach { channel, direction: :rising }
+  require down.approach == Approach { channel, direction: :falling }
+  claim not (serves(campaign, up, stretch) and serves(campaign, down, stretch))
+
+  prove every start: Size, direction: Direction {
+    is_lead_in(campaign, up, channel, stretch, start, direction)
+      == is_lead_in(campaign, down, channel, stretch, start, direction)
+  }
+}
+
+// The latest lead-in before the stretch was from this side, and no zero was read since it began.
+spec fn was_reached(
+  campaign: Campaign,
+  point: Point,
+  channel: Size,
+  stretch: Stretch,
+  direction: Direction,
+) -> Bool {
+  any start: Size {
+    is_lead_in(campaign, point, channel, stretch, start, direction)
+      and has_no_lead_in(campaign, point, channel, stretch, start + 1)
+      and is_in_flow(campaign, stretch, start)
+  }
+}
+
+spec fn is_direction(
+  campaign: Campaign,
+  point: Point,
+  channel: Size,
+  stretch: Stretch,
+  found: Direction?,
+) -> Bool {
+  every direction: Direction {
+    (found == direction) == was_reached(campaign, point, channel, stretch, direction)
+  }
+}
+
+// A lead-in is the required number of samples in a row, earlier in a stretch's run, that are all
+// off target on one side.
+spec fn is_lead_in(
+  campaign: Campaign,
+  point: Point,
+  channel: Size,
+  stretch: Stretch,
+  start: Size,
+  direction: Direction,
+) -> Bool {
+  run = campaign.runs.get(stretch.run) else return false
+  end = start + campaign.criteria.required_samples
+  end <= stretch.start < run.samples.size and every at in start..end {
+    is_on_side(run.samples[at], point, campaign.channels, channel, direction)
+  }
+}
+
+spec fn has_no_lead_in(
+  campaign: Campaign,
+  point: Point,
+  channel: Size,
+  stretch: Stretch,
+  earliest: Int,
+) -> Bool {
+  every start: Size, direction: Direction {
+    if start >= earliest {
+      not is_lead_in(campaign, point, channel, stretch, start, direction)
+    }
+  }
+}
+
+spec fn is_on_side(
+  sample: Sample,
+  point: Point,
+  channels: [Channel],
+  at: Size,
+  direction: Direction,
+) -> Bool {
+  channels.get(at) is some(channel)
+    and point.targets.get(at) is some(some(target))
+    and sample.readings.get(at) is some(some(reading))
+    and channel.low <= reading <= channel.high
+    and match direction {
+      :rising => reading < target - channel.tolerance
+      :falling => reading > target + channel.tolerance
+    }
+}
+
+// No zero was read after this sample of the stretch's run, up to the stretch's first.
+spec fn is_in_flow(campaign: Campaign, stretch: Stretch, at: Size) -> Bool {
+  run = campaign.runs.get(stretch.run) else return false
+  at <= stretch.start < run.samples.size and not any zero in campaign.zeros {
+    run.samples[at].time < zero.time <= run.samples[stretch.start].time
+  }
+}
 
 // Keeps the stretches, which are in order of time, that had the point's approach.
 pub fn keep_approached(campaign: Campaign, point: Point, found: [Stretch]) -> List<Stretch> {
+  proved require are_in_order(found)
+  proved require every stretch in found { is_steady(campaign, point, stretch) }
+  claim are_in_order(result)
+  claim every stretch: Stretch {
+    result.has(stretch) == (found.has(stretch) and serves(campaign, point, stretch))
+  }
+
+  claim if point.approach is none { result == found }
+
   approach = point.approach else return found
   var kept = List<Stretch>(), direction: Direction? = none
   for at, stretch in found {
+    invariant are_in_order(kept)
+    invariant every other: Stretch {
+      kept.has(other) == (found[..at].has(other) and serves(campaign, point, other))
+    }
+
+    invariant at == 0 or is_direction(campaign, point, approach.channel, found[at - 1], direction)
+
     earliest = start_of_flow(campaign, stretch)
     if at > 0 and found[at - 1].run == stretch.run and earliest <= found[at - 1].start {
       // Gusts can split a long run into thousands of stretches, so each looks back only as far as
       // the one before it, whose direction is known.
-      direction =
-        look_back(campaign, point, approach.channel, stretch, found[at - 1].start) else direction
+      since = look_back(campaign, point, approach.channel, stretch, found[at - 1].start)
+      prove if since is none {
+        is_direction(campaign, point, approach.channel, stretch, direction)
+      } by {
+        direction_lasts(campaign, point, approach.channel, found[at - 1], stretch)
+      }
+
+      direction = since else direction
     } else {
       direction = look_back(campaign, point, approach.channel, stretch, earliest)
     }
 
+    prove is_direction(campaign, point, approach.channel, stretch, direction)
     if direction == approach.direction { kept.push(stretch) }
   }
 
@@ -33,6 +167,11 @@ pub fn find_opposite(
   stretch: Stretch,
   other: Stretch,
 ) -> Approach? {
+  claim if result is some(approach) {
+    was_reached(campaign, point, approach.channel, stretch, approach.direction)
+      and was_reached(campaign, point, approach.channel, other, approach.direction.opposite())
+  }
+
   for channel, target in point.targets {
     if target is none { continue }
     direction = direction_of(campaign, point, channel, stretch) else continue
@@ -45,12 +184,18 @@ pub fn find_opposite(
 
 // How a channel reached the point's target before a stretch, or none if the samples don't show it.
 fn direction_of(campaign: Campaign, point: Point, channel: Size, stretch: Stretch) -> Direction? {
+  claim is_direction(campaign, point, channel, stretch, result)
+
   look_back(campaign, point, channel, stretch, start_of_flow(campaign, stretch))
 }
 
 // Stopping the wind resets the flow. Returns the first sample of the stretch's run that isn't timed
 // before the latest zero.
 fn start_of_flow(campaign: Campaign, stretch: Stretch) -> Size {
+  claim every at: Size {
+    is_in_flow(campaign, stretch, at) == (result <= at <= stretch.start)
+  }
+
   samples = campaign.runs[stretch.run].samples
   start_time = samples[stretch.start].time
   next = campaign.zeros.partition_point(zero => zero.time <= start_time)
@@ -58,8 +203,7 @@ fn start_of_flow(campaign: Campaign, stretch: Stretch) -> Size {
   samples.partition_point(sample => sample.time < campaign.zeros[next - 1].time)
 }
 
-// A lead-in is the required number of samples in a row, all off target on one side. Returns the
-// direction of the latest one between `earliest` and the stretch.
+// Returns the direction of the latest lead-in between `earliest` and the stretch.
 //
 // Each place is tried from its far end, since no lead-in can reach past the sample that spoils it.
 // So a channel that stays on target is passed over in strides of the required number.
@@ -70,10 +214,25 @@ fn look_back(
   stretch: Stretch,
   earliest: Size,
 ) -> Direction? {
+  require stretch.end <= campaign.runs[stretch.run].samples.size
+  claim if result is some(direction) {
+    any start: Size {
+      start >= earliest
+        and is_lead_in(campaign, point, channel, stretch, start, direction)
+        and has_no_lead_in(campaign, point, channel, stretch, start + 1)
+    }
+  } else {
+    has_no_lead_in(campaign, point, channel, stretch, earliest)
+  }
+
   samples = campaign.runs[stretch.run].samples
+  required = campaign.criteria.required_samples
   var end = stretch.start
-  while end - earliest >= campaign.criteria.required_samples {
-    start = end - campaign.criteria.required_samples
+  while end - earliest >= required {
+    invariant end <= stretch.start
+      and has_no_lead_in(campaign, point, channel, stretch, end - required + 1)
+
+    start = end - required
     direction = way_to_target(samples[start], point, campaign.channels, channel)
     var at = start
     while direction is not none
@@ -92,6 +251,10 @@ fn look_back(
 // Which way a channel would have to go from this sample. A reading that's on target, blank or
 // beyond the range is on neither side.
 fn way_to_target(sample: Sample, point: Point, channels: [Channel], at: Size) -> Direction? {
+  claim every direction: Direction {
+    (result == direction) == is_on_side(sample, point, channels, at, direction)
+  }
+
   channel = channels[at]
   target = try point.targets[at]
   reading = try sample.readings[at]

@@ -1,5 +1,5 @@
 // Decides whether a planned point is accepted, doubtful or missing.
-import ./approaches
+import ./approaches { serves }
 import ./campaign { Campaign }
 import ./inputs { Point }
 import ./planned_repeats { are_separate, listing, separate_visits, visits_needed }
@@ -24,6 +24,7 @@ pub spec fn justify(campaign: Campaign, point: Point, measurements: [Measurement
     and repeats.all_agree(campaign, measurements)
     and every measurement in measurements {
       qualifies(campaign, point, measurement.stretch)
+        and serves(campaign, point, measurement.stretch)
         and zeros.hold_around(campaign, measurement.stretch, measurement.zero_before)
         and not zeros.is_touched_by_drift(campaign, measurement.stretch)
         and not zeros.has_saturated_zero(campaign, measurement)
@@ -46,9 +47,11 @@ pub spec fn is_deserved(campaign: Campaign, at: Int, verdict: Verdict) -> Bool {
   }
 }
 
-// The stretch that one of the point's visits gives, if that's long enough.
+// The stretch that one of the point's visits gives, if that's long enough and had its approach.
 spec fn counts(campaign: Campaign, point: Point, stretch: Stretch) -> Bool {
-  qualifies(campaign, point, stretch) and is_best(campaign, point, stretch)
+  qualifies(campaign, point, stretch)
+    and is_best(campaign, point, stretch)
+    and serves(campaign, point, stretch)
 }
 
 spec fn is_valid(campaign: Campaign, point: Point, stretch: Stretch, zero_before: Int) -> Bool {
@@ -86,13 +89,14 @@ spec fn are_the_valid_ones(campaign: Campaign, point: Point, measurements: [Meas
   }
 }
 
-// The point settled, and wherever it did so its zeros held and it measured the same. This doesn't
-// depend on which stretches the search prefers, or on how visits are counted.
+// The point settled, and wherever it did so it had its approach, its zeros held and it measured the
+// same. This doesn't depend on which stretches the search prefers, or on how visits are counted.
 spec fn is_faultless(campaign: Campaign, point: Point) -> Bool {
   (any stretch: Stretch { qualifies(campaign, point, stretch) })
     and (every stretch: Stretch {
       if qualifies(campaign, point, stretch) {
-        any before: Size { zeros.hold_around(campaign, stretch, before) }
+        serves(campaign, point, stretch)
+          and any before: Size { zeros.hold_around(campaign, stretch, before) }
       }
     })
     and every a: Measurement, b: Measurement {
@@ -120,22 +124,30 @@ pub fn judge(campaign: Campaign, at: Size) -> Verdict {
     result is :accepted(_)
   }
 
-  // A point is missing just when it has no stretch, or it's a planned repeat that's still to come.
-  claim (result is :missing(shortfall) and shortfall is not :not_repeated(_, _))
+  // A point is missing just when it has no stretch, or none with its approach, or it's a planned
+  // repeat that's still to come.
+  claim (result is :missing(shortfall)
+      and shortfall is :not_run | :never_on_target | :too_short(_, _))
     == not any stretch: Stretch { qualifies(campaign, planned, stretch) }
+  claim (result is :missing(:never_approached(_)))
+    == ((any stretch: Stretch { qualifies(campaign, planned, stretch) })
+      and not any stretch: Stretch { counts(campaign, planned, stretch) })
+  claim if result is :missing(:never_approached(approach)) { planned.approach == approach }
   claim if result is :missing(:not_repeated(_, _)) {
     any earlier in campaign.plan[..at] {
-      earlier.configuration == planned.configuration and earlier.targets == planned.targets
+      earlier.configuration == planned.configuration
+        and earlier.targets == planned.targets
+        and earlier.approach == planned.approach
     }
   }
 
   point = campaign.plan[at]
   found = stretches.find(campaign, point)
   long_enough = found.filter(stretch => stretch.size() >= campaign.criteria.required_samples)
-  prove every stretch: Stretch { long_enough.has(stretch) == counts(campaign, point, stretch) }
   if long_enough.is_empty() { return :missing(shortfalls.explain(campaign, point, found)) }
 
   used = approaches.keep_approached(campaign, point, long_enough)
+  prove every stretch: Stretch { used.has(stretch) == counts(campaign, point, stretch) }
   if used.is_empty() and point.approach is some(approach) {
     return :missing(:never_approached(approach))
   }

@@ -1,0 +1,28 @@
+// Why a stretch needn't look back past the one before it.
+part of approaches
+
+proof fn direction_lasts(
+  campaign: Campaign,
+  point: Point,
+  channel: Size,
+  earlier: Stretch,
+  later: Stretch,
+) {
+  require is_steady(campaign, point, earlier), earlier.run == later.run
+  require is_in_flow(campaign, later, earlier.start)
+  require has_no_lead_in(campaign, point, channel, later, earlier.start)
+  claim every direction: Direction {
+    was_reached(campaign, point, channel, later, direction)
+      == was_reached(campaign, point, channel, earlier, direction)
+  }
+
+  // The earlier stretch is on target, so no lead-in crosses its start.
+  prove every start: Size, direction: Direction {
+    is_lead_in(campaign, point, channel, later, start, direction)
+      == is_lead_in(campaign, point, channel, earlier, start, direction)
+  }
+
+  prove every at in 0..earlier.start {
+    is_in_flow(campaign, later, at) == is_in_flow(campaign, earlier, at)
+  }
+}
