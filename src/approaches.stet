@@ -25,11 +25,6 @@ pub proof fn none_serves_both_ways(
   require up.approach == Approach { channel, direction: :rising }
   require down.approach == Approach { channel, direction: :falling }
   claim not (serves(campaign, up, stretch) and serves(campaign, down, stretch))
-
-  prove every start: Size, direction: Direction {
-    is_lead_in(campaign, up, channel, stretch, start, direction)
-      == is_lead_in(campaign, down, channel, stretch, start, direction)
-  }
 }
 
 // The latest lead-in before the stretch was from this side, and no zero was read since it began.
@@ -129,11 +124,6 @@ pub fn keep_approached(campaign: Campaign, point: Point, found: [Stretch]) -> Li
   approach = point.approach else return found
   var kept = List<Stretch>(), direction: Direction? = none
   for at, stretch in found {
-    invariant are_in_order(kept)
-    invariant every other: Stretch {
-      kept.has(other) == (found[..at].has(other) and serves(campaign, point, other))
-    }
-
     invariant at == 0 or is_direction(campaign, point, approach.channel, found[at - 1], direction)
 
     earliest = start_of_flow(campaign, stretch)

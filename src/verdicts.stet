@@ -148,6 +148,9 @@ pub fn judge(campaign: Campaign, at: Size) -> Verdict {
 
   used = approaches.keep_approached(campaign, point, long_enough)
   prove every stretch: Stretch { used.has(stretch) == counts(campaign, point, stretch) }
+
+  // Only an approach can leave the point with none of its stretches.
+  prove if point.approach is none { counts(campaign, point, long_enough[0]) }
   if used.is_empty() and point.approach is some(approach) {
     return :missing(:never_approached(approach))
   }

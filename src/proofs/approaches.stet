@@ -21,8 +21,4 @@ proof fn direction_lasts(
     is_lead_in(campaign, point, channel, later, start, direction)
       == is_lead_in(campaign, point, channel, earlier, start, direction)
   }
-
-  prove every at in 0..earlier.start {
-    is_in_flow(campaign, later, at) == is_in_flow(campaign, earlier, at)
-  }
 }
