@@ -29,7 +29,7 @@ Each file is CSV with a header, as in [example/](example). Other columns are pas
 | File | Columns |
 |-|-|
 | channels | `channel`, `role`, `low`, `high`, `tolerance`, `drift_limit`, `repeat_limit` |
-| plan | `point`, `configuration`, one for each set channel, and optionally `ignore_runs` |
+| plan | `point`, `configuration`, one for each set channel, and optionally `ignore_runs` and `approach` |
 | samples | `run`, `configuration`, `time`, and one for each channel |
 | zeros | `time`, `configuration`, and one for each channel that has a drift limit |
 
@@ -37,6 +37,7 @@ Each file is CSV with a header, as in [example/](example). Other columns are pas
   `measured`. `low` and `high` are the instrument's range. A blank limit turns that check off.
 - `time` is in seconds, on one clock for all runs and zeros. Samples may be in several files.
 - `ignore_runs` names the runs to set aside for that point, with `;` between them.
+- `approach` is blank, or has a set channel's name, a space, and `rising` or `falling`.
 - A zero with a blank configuration holds for every configuration.
 
 ## How a point is judged
@@ -61,6 +62,34 @@ zeros, differ by no more than each repeat limit.
 If the plan lists a condition again, the second listing needs two separate visits, the third needs
 three, and so on. [NOTES.md](NOTES.md) has the finer rules.
 
+## Approaches
+Near the stall, a wing gives one lift on the way up and another on the way down. To measure both,
+plan a point for each:
+
+    point,configuration,speed,alpha,approach
+    U12,clean,30,12,alpha rising
+    D12,clean,30,12,alpha falling
+
+A stretch's **approach** on a channel comes from the latest place before it where that channel was
+off target on one side for `--required-samples` samples in a row. If it was below the target, the
+channel was rising, and if above, falling. So a brief overshoot or a gust changes nothing.
+
+- Only that channel's readings matter. One that's blank or beyond the range breaks the row, and one
+  at the very end of the range counts. A gap in time doesn't matter.
+- Only the stretch's own run counts. Stopping the wind resets the flow, so samples are left out if
+  they're timed before the latest zero, of any configuration, that's at or before the stretch's start.
+- If there's no such place, the stretch serves neither direction.
+
+A point with an approach is judged as above, on just the stretches that had it. If it has only
+others, it's missing: `steady, but never with alpha falling`. The list of repeats shows it as
+`speed 30, alpha 12 falling`. A point with a blank approach uses every stretch. The approach is part
+of the condition, so rising, falling and blank are each a first listing, and a second `alpha rising`
+needs two rising visits.
+
+Where any point's repeats disagree, and the two stretches that are named came from opposite sides,
+the details end with the first such channel: `; alpha was rising in the first and falling in the
+second`.
+
 ## Warnings
 A name that matches nothing isn't an error, so that some of the files can be judged without the
 rest. But it may be mistyped, so the report warns of it, between the totals and the repeats:
@@ -69,16 +98,19 @@ rest. But it may be mistyped, so the report warns of it, between the totals and 
     Warning: no point is in configuration Clean.
     Warning: P1 ignores run 01, but clean has no such run.
 
-First come the plan's columns that aren't `point`, `configuration`, `ignore_runs` or a channel, from
-left to right. Then come the configurations that have a run and no planned point, in order of their
-first samples. Last come the names in `ignore_runs` that no run in the point's configuration has, in
-the plan's order. A warning never changes a status, the list of repeats or the exit code.
+First come the plan's columns that aren't `point`, `configuration`, `ignore_runs`, `approach` or a
+channel, from left to right. Then come the configurations that have a run and no planned point, in
+order of their first samples. Last come the names in `ignore_runs` that no run in the point's
+configuration has, in the plan's order. A warning never changes a status, the list of repeats or the
+exit code.
 
 ## Limits
 - A point that settles at two levels without leaving its target is judged on the longer alone. So a
   lift that holds at 100 and then at 50 can be accepted, with no mention of the other level.
 - A file that's cut short in its last number is read as it stands. So a closing zero of 0.9 that's
   cut to 0 hides a drift.
+- An overshoot that's shorter than the required samples goes unseen, even if it stalled the wing.
+- A run's first point has no approach unless the lead-in was recorded.
 
 ## The library
 Every module in src/ but main.stet is the library, which touches no files. Build the records in
@@ -106,28 +138,35 @@ pub fn configurations_to_refit(instruments: Str, plan: Str, samples: Str, zeros:
 `assess` also returns each point's verdict, with its stretches or its reason, and the `warnings`.
 `repeats.level` gives what an accepted stretch measured, and `report.text` writes the report.
 
+To give a `Point` an approach, set `approach: Approach { channel: 1, direction: :rising }`, where the
+channel is given by its position, from 0. `Campaign.new` refuses one on a channel that isn't set.
+
 All the samples are held in memory, and the time grows with a configuration's samples times its
 points. Three million samples of eight channels, against 1,000 points in one configuration, took
 45 s and 550 MB.
 
 ## What's proved, and what's tested
 **Proved of `Campaign.new`:**
-- It refuses its inputs just when they don't fit together, as with runs that overlap in time.
+- It refuses its inputs just when they don't fit together, as with runs that overlap in time, or an
+  approach on a channel that isn't set.
 - The campaign has the criteria, channels, plan and zeros that it was given, with none lost, changed
   or added.
 - It has each sample once, in order of time, under the run name and configuration that it came with.
   Neighboring pieces of a run are joined, and nothing else is.
 
 **Proved of `assess`:**
-- Each point gets just the status that "How a point is judged" gives it, planned repeats and
-  `ignore_runs` included. So a point with enough valid visits is accepted if its valid stretches
-  agree, and otherwise never.
+- Each point gets just the status that "How a point is judged" and "Approaches" give it, planned
+  repeats and `ignore_runs` included. So a point with enough valid visits is accepted if its valid
+  stretches agree, and otherwise never. If it has an approach, those are all the ones that had it.
+- A point with an approach is never accepted on a stretch that came from the other side, or from no
+  known side. No stretch serves as both rising and falling on one channel, at the same targets.
 - An accepted point comes with all of its valid stretches, and no others. Each is steady and long
   enough, and was recorded in the point's configuration.
 - No sample of an accepted stretch lies between two neighboring zeros that drifted too far.
 - No point is accepted on a zero that was read at an end of its range other than 0, on a channel
   with a drift limit.
-- A point that has a steady stretch is never missing, unless it's a later listing of a condition.
+- A point that has a steady stretch is never missing, unless it's a later listing of a condition, or
+  none of the stretches that its spells give had its approach.
 - Each point that isn't accepted is listed to repeat once, under its own configuration, and no
   accepted point is.
 - There's one warning for each configuration that has a run and no point, for each run that a point
@@ -150,10 +189,13 @@ and a failed check stops the program with no report.
 - Reading CSV: that each row becomes the right record and each number is rounded to the nearest, on
   generated files, and that bad cells and columns are refused, by examples.
 - That an option can't be given twice, and that hundreds of measured channels don't slow the search.
+- That approaches add little time, in a long run that gusts split into many stretches.
 - That each option's file is the one that's read, and that the report shows the verdicts and the
   repeats, with its configurations in order. The library and the command are compared with a slow
-  model, on generated campaigns that have five channels, several files of samples, planned repeats
-  and `ignore_runs`.
+  model, on generated campaigns that have five channels, several files of samples, planned repeats,
+  approaches and `ignore_runs`.
+- That a disagreement's details point out opposite approaches, against the slow model, and that they
+  name the first such channel, by examples.
 - Which of the plan's columns are unused, and the order and wording of the warnings. On generated
   files, the command gives the report and the exit code that it would without the unused names, plus
   a slow model's warnings.
