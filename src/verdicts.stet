@@ -148,12 +148,12 @@ pub fn judge(campaign: Campaign, at: Size) -> Verdict {
 
   used = approaches.keep_approached(campaign, point, long_enough)
   prove every stretch: Stretch { used.has(stretch) == counts(campaign, point, stretch) }
-
-  // Only an approach can leave the point with none of its stretches.
-  prove if point.approach is none { counts(campaign, point, long_enough[0]) }
   if used.is_empty() and point.approach is some(approach) {
     return :missing(:never_approached(approach))
   }
+
+  // Only an approach could have left the point with none of its stretches.
+  prove used.size > 0 and counts(campaign, point, used[0])
 
   needed = visits_needed(campaign.plan, at)
   visits = separate_visits(campaign, point, used)
