@@ -162,11 +162,16 @@ pub fn find_opposite(
       and was_reached(campaign, point, approach.channel, other, approach.direction.opposite())
   }
 
+  // A channel that never moved is ruled out sooner by the stretch that's nearer its run's start.
+  is_nearer = stretch.start <= other.start
+  (nearer, further) = if is_nearer { (stretch, other) } else { (other, stretch) }
   for channel, target in point.targets {
     if target is none { continue }
-    direction = direction_of(campaign, point, channel, stretch) else continue
-    other_direction = direction_of(campaign, point, channel, other) else continue
-    if direction != other_direction { return Approach { channel, direction } }
+    near = direction_of(campaign, point, channel, nearer) else continue
+    far = direction_of(campaign, point, channel, further) else continue
+    if near != far {
+      return Approach { channel, direction: if is_nearer { near } else { far } }
+    }
   }
 
   none
