@@ -1,13 +1,18 @@
 # Notes
 
 ## Open questions
-None.
+1. **Should slack multiply the drift limit too?** The ticket on slack multiplies a measured channel's
+   "tolerances and limits", which could include `drift_limit`. But SPEC.md says that excess drift
+   invalidates *all* points between those zeros, as does rule 2, and the ticket names neither. Zeros
+   are also read with the wind off, where there's no buffet. So for now it doesn't: a drift of 0.9
+   against a limit of 0.5 makes a point doubtful whatever its slack, and the reason quotes 0.5.
 
 ## Rules that must always hold
 1. A point is never accepted without an unbroken stretch of at least the required number of
-   samples, with every channel in tolerance together.
-2. Nothing measured between two zeros that drifted too far is accepted, and nor is anything that
-   lacks a zero before or after it.
+   samples, with every channel in tolerance together. Here and below, a measured channel's tolerance
+   and repeat limit are multiplied by the point's slack.
+2. Nothing measured between two zeros that drifted too far is accepted, whatever its slack, and nor
+   is anything that lacks a zero before or after it.
 3. Samples from different configurations are never combined.
 4. A point whose valid repeats disagree is never accepted.
 5. A steady stretch is never overlooked, so no tunnel time goes on a point that we already have. Here
@@ -26,6 +31,10 @@ None.
 13. A point with an approach is never accepted on a stretch that came from the other side, or from
     no known side.
 14. How a stretch was approached never changes the status of a point with no approach.
+15. One point's slack never changes another point's status or details.
+16. Slack never lets a point be accepted off its targets, or on a reading that's out of range.
+17. With every slack blank or 1, the report and the exit code are those of the same plan without the
+    column.
 
 ## Other rules that a user would notice
 - A difference that's exactly at a tolerance or a limit is allowed.
@@ -36,7 +45,14 @@ None.
   text where a number belongs is refused.
 - Samples are taken to be raw, on the same scale as the zeros. If the logger has already subtracted
   the zeros, comparing repeats subtracts them a second time.
-- A measured channel is in tolerance if its readings in a stretch span at most twice the tolerance.
+- A measured channel is in tolerance if its readings in a stretch span at most twice the tolerance,
+  times the point's slack.
+- A slack is never rounded, so `3.0000000001` is refused, while `3.0`, `+3` and `1e1` are whole. A
+  tolerance or a repeat limit that it multiplies may go beyond 1e9.
+- A row of the plan that has nothing but a slack of 1 is passed over, like an empty one. With any
+  other slack, it's refused.
+- More slack can turn an accepted point doubtful. A stretch may grow to take in a zero, or a noisy
+  visit may now give a stretch, which disagrees.
 - Of two levels in one spell on target, only the longer is used, or the later in a tie. The report
   doesn't mention the other.
 - Points with different targets are judged apart, so one stretch can serve two whose tolerances
@@ -49,8 +65,10 @@ None.
 - Two stretches in one run are separate visits only if the tunnel was off target between them for
   the required number of samples in a row. A reading that's blank or beyond its range doesn't show
   that it was off target, but one at the very end of the range does.
-- Listings of one condition share their stretches, and the earlier listings are satisfied first.
+- Listings of one condition share their visits, and the earlier listings are satisfied first.
   A later one is missing if there were too few visits, and doubtful if too few were valid.
+- A later listing needs all its visits to be steady, and to agree, by its own slack. So if the first
+  has a slack of 3 and the second has 1, one noisy visit and one quiet one leave the second missing.
 - A later listing needs all its visits among the runs that it doesn't ignore. If the first listing
   ignores run 2 and the second ignores run 1, the second is missing.
 - Points at the same targets with different approaches are judged apart, so one stretch can serve
@@ -70,7 +88,7 @@ None.
 - A channel with no drift limit has no zero subtracted when repeats are compared.
 - A point that's doubtful for its zeros shows the fault of its latest invalid stretch.
 - Names are matched exactly, apart from spaces around them. A channel can't be named `point`,
-  `configuration`, `ignore_runs`, `approach`, `run` or `time`.
+  `configuration`, `ignore_runs`, `approach`, `slack`, `run` or `time`.
 - An approach has exactly one space before `rising` or `falling`, which are in lower case. The
   channel's name may have spaces of its own.
 - Runs, files and zeros may come in any order, but a run's times have to rise. Neighboring pieces
