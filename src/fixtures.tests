@@ -1,7 +1,7 @@
 // A small tunnel for the tests: speed and angle are set, and lift is measured.
 import ./campaign { Campaign }
 import ./inputs {
-  Approach, Channel, Criteria, Direction, Plan, Point, Reading, Run, Sample, Time, Zero,
+  Approach, Channel, Criteria, Direction, Plan, Point, Reading, Run, Sample, Slack, Time, Zero,
 }
 
 pub const criteria = Criteria { required_samples: 3, max_gap: 1 }
@@ -28,6 +28,11 @@ pub fn point(name: Str, alpha: Reading, configuration: Str = "clean") -> Point {
 // The same, with the angle rising or falling to it.
 pub fn approached(name: Str, alpha: Reading, direction: Direction) -> Point {
   Point { ..point(name, alpha), approach: Approach { channel: 1, direction } }
+}
+
+// The same, with some slack.
+pub fn in_buffet(name: Str, alpha: Reading, slack: Slack) -> Point {
+  Point { ..point(name, alpha), slack }
 }
 
 // Samples at a speed of 30, a second apart.

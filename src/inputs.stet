@@ -47,6 +47,10 @@ pub fn Direction.opposite(self) -> Direction {
 // The channel is given by its position.
 pub data Approach { channel: Size, direction: Direction }
 
+// How many times its usual tolerance and repeat limit a measured channel gets at a point in buffet.
+// A drift limit gets none, since zeros are read with the wind off.
+pub type Slack = Int where 1 <= it <= 100
+
 // Each list of targets or readings below has one item for each channel, in the channels' order.
 
 pub data Point {
@@ -55,10 +59,23 @@ pub data Point {
   targets: List<Reading?>,
   ignored_runs: List<Text> = [],  // Runs that an engineer has set aside for this point, by name.
   approach: Approach? = none,     // With none, a stretch serves however it was reached.
+  slack: Slack = 1,
 }
 
 pub fn Point.draws_on(self, run: Run) -> Bool {
   run.configuration == @configuration and not @ignored_runs.has(run.name)
+}
+
+pub fn Point.slack_on(self, channel: Channel) -> Slack {
+  if channel.role == :measured { @slack } else { 1 }
+}
+
+// The tolerance or repeat limit that a point is judged by, in units of the last decimal place.
+pub spec fn allowed_units(point: Point, channel: Channel, limit: Limit) -> Int {
+  match channel.role {
+    :set => limit.units
+    :measured => limit.units * point.slack
+  }
 }
 
 pub data Plan {

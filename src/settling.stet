@@ -1,10 +1,13 @@
 // Finds how long one channel has been settled, at each of its readings.
-import ./inputs { Limit, Reading }
+import ./inputs { Limit, Reading, Slack }
 
-// Values that are all within a tolerance of one level are within twice that of each other.
-pub spec fn is_settled(values: [Reading], start: Int, end: Int, tolerance: Limit) -> Bool {
+// How far apart two values may be, in units of the last decimal place. With slack, that can be more
+// than a Quantity holds.
+type Span = i128
+
+pub spec fn is_settled(values: [Reading], start: Int, end: Int, span: Int) -> Bool {
   every i in start..end {
-    every j in start..end { values[i] - values[j] <= tolerance * 2 }
+    every j in start..end { values[i].units - values[j].units <= span }
   }
 }
 
@@ -14,33 +17,36 @@ pub spec fn is_settled(values: [Reading], start: Int, end: Int, tolerance: Limit
 // `pivot`. `head` has the extremes of the part from the pivot on, and `tails[k]` those of the part
 // from k up to the pivot. When the head has to shrink, the pivot moves to the end and the tails are
 // rebuilt, which happens to each value at most once.
-pub fn window_starts(values: [Reading], tolerance: Limit) -> List<Size> {
+pub fn window_starts(values: [Reading], tolerance: Limit, slack: Slack = 1) -> List<Size> {
+  // Values that are all within a tolerance of one level are within twice that of each other.
+  spec allowed = 2 * (tolerance.units * slack)
   claim result.size == values.size
   claim every at in 0..values.size {
-    result[at] <= at and is_settled(values, result[at], at + 1, tolerance)
+    result[at] <= at and is_settled(values, result[at], at + 1, allowed)
   }
 
   // No window could start any earlier.
   claim every at in 0..values.size {
-    result[at] == 0 or not is_settled(values, result[at] - 1, at + 1, tolerance)
+    result[at] == 0 or not is_settled(values, result[at] - 1, at + 1, allowed)
   }
 
+  span = 2 * (Span(tolerance.units) * slack)
   var starts = List<Size>(), start: Size = 0, pivot: Size = 0
   var head = Extremes.at(0), tails = List.filled(values.size, Extremes.at(0))
   for at, value in values {
     invariant starts.size == at and tails.size == values.size and start <= pivot <= at
     invariant if at == 0 { head == Extremes.at(0) } else { head.covers(values, pivot, at) }
     invariant every k in start..pivot { tails[k].covers(values, k, pivot) }
-    invariant is_settled(values, start, at, tolerance)
-    invariant start == 0 or not is_settled(values, start - 1, at, tolerance)
+    invariant is_settled(values, start, at, span)
+    invariant start == 0 or not is_settled(values, start - 1, at, span)
 
-    if head.admits(values, value, tolerance) {
+    if head.admits(values, value, span) {
       head = head.including(values, at)
-      while start < pivot and not tails[start].admits(values, value, tolerance) { start += 1 }
+      while start < pivot and not tails[start].admits(values, value, span) { start += 1 }
     } else {
       head = Extremes.at(at)
       pivot = at
-      start = rebuild_tails(edit tails, values, start, pivot, tolerance)
+      start = rebuild_tails(edit tails, values, start, pivot, span)
     }
 
     starts.push(start)
@@ -56,16 +62,16 @@ fn rebuild_tails(
   values: [Reading],
   earliest: Size,
   pivot: Size,
-  tolerance: Limit,
+  span: Span,
 ) -> Size {
   require earliest <= pivot < values.size and tails.size == values.size
   claim earliest <= result <= pivot
   claim every k in result..pivot { tails[k].covers(values, k, pivot) }
-  claim every k in result..pivot { are_close(values[k], values[pivot], tolerance) }
-  claim result == earliest or not are_close(values[result - 1], values[pivot], tolerance)
+  claim every k in result..pivot { are_close(values[k], values[pivot], span) }
+  claim result == earliest or not are_close(values[result - 1], values[pivot], span)
 
   var start = pivot
-  while start > earliest and are_close(values[start - 1], values[pivot], tolerance) {
+  while start > earliest and are_close(values[start - 1], values[pivot], span) {
     later = if start == pivot { Extremes.at(start - 1) } else { tails[start] }
     start -= 1
     tails[start] = later.including(values, start)
@@ -74,7 +80,7 @@ fn rebuild_tails(
   start
 }
 
-fn are_close(a: Reading, b: Reading, tolerance: Limit) -> Bool { (a - b).abs() <= tolerance * 2 }
+fn are_close(a: Reading, b: Reading, span: Span) -> Bool { (a - b).abs().units <= span }
 
 // The positions of the lowest and the highest of some values.
 type Extremes { lowest: Size, highest: Size }
@@ -95,6 +101,6 @@ fn Extremes.including(self, values: [Reading], at: Size) -> Extremes {
   }
 }
 
-fn Extremes.admits(self, values: [Reading], value: Reading, tolerance: Limit) -> Bool {
-  are_close(values[@lowest], value, tolerance) and are_close(values[@highest], value, tolerance)
+fn Extremes.admits(self, values: [Reading], value: Reading, span: Span) -> Bool {
+  are_close(values[@lowest], value, span) and are_close(values[@highest], value, span)
 }

@@ -16,6 +16,15 @@ test "the widest readings don't overflow" {
   expect window_starts([-1_000_000_000, 1_000_000_000], 1_000_000_000) == [0, 0]
 }
 
+test "slack multiplies the spread, exactly" {
+  expect window_starts([29.7, 30.3, 30.300000001], 0.1, slack: 3) == [0, 0, 1]
+  expect window_starts([5, 5.000000001], 0, slack: 100) == [0, 1]
+}
+
+test "the widest tolerance with the most slack doesn't overflow" {
+  expect window_starts([-1_000_000_000, 1_000_000_000], 1_000_000_000, slack: 100) == [0, 0]
+}
+
 type Level = Int where 0 <= it <= 6
 type Width = Int where 0 <= it <= 3
 

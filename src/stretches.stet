@@ -3,7 +3,7 @@
 // A visit is an unbroken series of samples that are each usable: on the point's targets, with every
 // instrument reading inside its range. Each visit gives one stretch, its longest settled part.
 import ./campaign { Campaign }
-import ./inputs { Channel, Point, Reading, Sample }
+import ./inputs { Channel, Point, Reading, Sample, allowed_units }
 import ./settling
 
 // The samples from `start` up to but not including `end`, in one of a campaign's runs.
@@ -38,7 +38,7 @@ spec fn holds_steady(
 ) -> Bool {
   0 <= start < end <= samples.size
     and is_unbroken_visit(campaign, point, samples, start, end)
-    and are_all_settled(samples, start, end, campaign.channels)
+    and are_all_settled(point, samples, start, end, campaign.channels)
 }
 
 spec fn is_unbroken_visit(
@@ -64,16 +64,29 @@ spec fn is_in_tolerance(sample: Sample, point: Point, channels: [Channel]) -> Bo
   }
 }
 
-spec fn are_all_settled(samples: [Sample], start: Int, end: Int, channels: [Channel]) -> Bool {
-  every at in 0..channels.size { has_settled(samples, start, end, at, channels[at]) }
+spec fn are_all_settled(
+  point: Point,
+  samples: [Sample],
+  start: Int,
+  end: Int,
+  channels: [Channel],
+) -> Bool {
+  every at in 0..channels.size { has_settled(point, samples, start, end, at, channels[at]) }
 }
 
-spec fn has_settled(samples: [Sample], start: Int, end: Int, at: Int, channel: Channel) -> Bool {
+spec fn has_settled(
+  point: Point,
+  samples: [Sample],
+  start: Int,
+  end: Int,
+  at: Int,
+  channel: Channel,
+) -> Bool {
   every i in start..end {
     every j in start..end {
       if samples[i].readings.get(at) is some(some(a))
           and samples[j].readings.get(at) is some(some(b)) {
-        a - b <= channel.tolerance * 2
+        a.units - b.units <= 2 * allowed_units(point, channel, channel.tolerance)
       }
     }
   }
@@ -186,7 +199,7 @@ fn find_in_run(campaign: Campaign, point: Point, run: Size) -> List<Stretch> {
     if end == start {
       start += 1
     } else {
-      found.push(longest_settled(samples, Stretch { run, start, end }, campaign.channels))
+      found.push(longest_settled(point, samples, Stretch { run, start, end }, campaign.channels))
       start = end
     }
   }
@@ -265,12 +278,18 @@ pub fn is_on_target(reading: Reading, target: Reading, channel: Channel) -> Bool
 
 // Returns the longest part of a visit in which every channel is settled. Of two that tie, it takes
 // the later, which has had longer to settle.
-fn longest_settled(samples: [Sample], visit: Stretch, channels: [Channel]) -> Stretch {
+fn longest_settled(
+  point: Point,
+  samples: [Sample],
+  visit: Stretch,
+  channels: [Channel],
+) -> Stretch {
   require visit.end <= samples.size
   claim result.run == visit.run and visit.start <= result.start and result.end <= visit.end
-  claim are_all_settled(samples, result.start, result.end, channels)
+  claim are_all_settled(point, samples, result.start, result.end, channels)
   claim every from: Size, to: Size {
-    if visit.start <= from < to <= visit.end and are_all_settled(samples, from, to, channels) {
+    if visit.start <= from < to <= visit.end
+        and are_all_settled(point, samples, from, to, channels) {
       is_as_good(result, from, to)
     }
   }
@@ -280,10 +299,10 @@ fn longest_settled(samples: [Sample], visit: Stretch, channels: [Channel]) -> St
   for at, channel in channels {
     invariant starts.size == visit.size()
     invariant every k in 0..starts.size {
-      is_earliest_start(samples, visit, starts[k], visit.start + k + 1, channels[..at])
+      is_earliest_start(point, samples, visit, starts[k], visit.start + k + 1, channels[..at])
     }
 
-    own = channel_starts(samples, visit, at, channel)
+    own = channel_starts(point, samples, visit, at, channel)
     starts = List.filled_by(starts.size, k => max(starts[k], own[k]))
   }
 
@@ -299,6 +318,7 @@ fn longest_settled(samples: [Sample], visit: Stretch, channels: [Channel]) -> St
 }
 
 spec fn is_earliest_start(
+  point: Point,
   samples: [Sample],
   visit: Stretch,
   start: Int,
@@ -306,27 +326,34 @@ spec fn is_earliest_start(
   channels: [Channel],
 ) -> Bool {
   visit.start <= start < end
-    and are_all_settled(samples, start, end, channels)
-    and (start == visit.start or not are_all_settled(samples, start - 1, end, channels))
+    and are_all_settled(point, samples, start, end, channels)
+    and (start == visit.start or not are_all_settled(point, samples, start - 1, end, channels))
 }
 
 // For each sample of a visit, returns where one channel's longest settled window up to it starts.
-fn channel_starts(samples: [Sample], visit: Stretch, at: Size, channel: Channel) -> List<Size> {
+fn channel_starts(
+  point: Point,
+  samples: [Sample],
+  visit: Stretch,
+  at: Size,
+  channel: Channel,
+) -> List<Size> {
   require visit.end <= samples.size
   claim result.size == visit.size()
   claim every k in 0..result.size {
     visit.start <= result[k] <= visit.start + k
-      and has_settled(samples, result[k], visit.start + k + 1, at, channel)
+      and has_settled(point, samples, result[k], visit.start + k + 1, at, channel)
   }
 
   claim every k in 0..result.size {
     result[k] == visit.start
-      or not has_settled(samples, result[k] - 1, visit.start + k + 1, at, channel)
+      or not has_settled(point, samples, result[k] - 1, visit.start + k + 1, at, channel)
   }
 
   values = samples[visit.start..visit.end].map(sample => {
     sample.readings[at] else panic("a visit's samples have every reading")
   })
 
-  settling.window_starts(values, channel.tolerance).map(start => Size(visit.start + start))
+  settling.window_starts(values, channel.tolerance, point.slack_on(channel))
+    .map(start => Size(visit.start + start))
 }

@@ -1,9 +1,9 @@
-import ./fixtures { campaign_of, dwell, point, run }
-import ./inputs { Run }
+import ./fixtures { campaign_of, dwell, in_buffet, point, run }
+import ./inputs { Run, Slack }
 
 // The stretches at an angle of 2, each as its run, start and end.
-fn found_in(take runs: List<Run>) -> List<(Int, Int, Int)> {
-  planned = point("P", 2)
+fn found_in(take runs: List<Run>, slack: Slack = 1) -> List<(Int, Int, Int)> {
+  planned = in_buffet("P", 2, slack)
   find(campaign_of([planned], runs, []), planned)
     .map(it => (Int(it.run), Int(it.start), Int(it.end)))
 }
@@ -51,4 +51,18 @@ test "a stretch never crosses into another run or configuration" {
     == [(0, 0, 2), (1, 0, 2)]
   expect found_in([run("1", dwell(0, 2, [0, 0])), run("1", dwell(2, 2, [0, 0]), "flaps")])
     == [(0, 0, 2)]
+}
+
+test "slack lets a measured channel span that many times more" {
+  shaking = run("1", dwell(0, 2, [200, 206, 203, 206.000000001]))
+  expect found_in([shaking], slack: 2) == [(0, 1, 4)]
+  expect found_in([run("1", shaking.samples[..3])], slack: 3) == [(0, 0, 3)]
+  expect found_in([shaking], slack: 3) == [(0, 1, 4)]
+  expect found_in([shaking], slack: 4) == [(0, 0, 4)]
+}
+
+test "slack widens no target and no range" {
+  expect found_in([run("1", dwell(0, 2.050000001, [0, 0, 0]))], slack: 100) == []
+  expect found_in([run("1", dwell(0, 2, [499, each<Reading?>(none, 500, 501), 499]))], slack: 100)
+    == [(0, 0, 1), (0, 2, 3)]
 }
