@@ -1,4 +1,4 @@
-import ./fixtures { approached, campaign_of, dwell, point, run, zero }
+import ./fixtures { approached, campaign_of, dwell, in_buffet, point, run, zero }
 import ./inputs { Run, Zero }
 import ./verdicts { Verdict, judge }
 
@@ -94,4 +94,15 @@ test "a return from the other side isn't a repeat of an approach" {
 
 test "a channel keeps its approach while another leaves and returns" {
   expect second_rising(interrupted_by(20)) is :accepted(_)
+}
+
+test "slack isn't part of the condition, and each listing is judged with its own" {
+  campaign = campaign_of(
+    [in_buffet("A", 2, 3), point("B", 2), in_buffet("C", 2, 2)],
+    [run("1", steady(10)), run("2", dwell(20, 2, [2, 8, 5]))],
+    [zero(0, 0), zero(99, 0)],
+  )
+  expect judge(campaign, 0) is :accepted([_, _])
+  expect judge(campaign, 1) == :missing(:not_repeated(1, 2))
+  expect judge(campaign, 2) == :missing(:not_repeated(1, 3))
 }

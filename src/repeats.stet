@@ -1,6 +1,6 @@
 // Compares the measurements of a point that was visited more than once.
 import ./campaign { Campaign }
-import ./inputs { Quantity, Reading }
+import ./inputs { Point, Quantity, Reading, allowed_units }
 import ./zeros { Measurement }
 
 // The two measurements that are furthest apart on a channel, and by how much.
@@ -9,25 +9,28 @@ pub data Disagreement {
   lowest: Measurement,
   highest: Measurement,
   difference: Quantity,
+  limit: Quantity,  // The one that the point was judged by, with its slack.
 }
 
-pub spec fn all_agree(campaign: Campaign, measurements: [Measurement]) -> Bool {
-  every at in 0..campaign.channels.size { agree_on(campaign, measurements, at) }
+pub spec fn all_agree(campaign: Campaign, point: Point, measurements: [Measurement]) -> Bool {
+  every at in 0..campaign.channels.size { agree_on(campaign, point, measurements, at) }
 }
 
-pub spec fn agree(campaign: Campaign, a: Measurement, b: Measurement) -> Bool {
+pub spec fn agree(campaign: Campaign, point: Point, a: Measurement, b: Measurement) -> Bool {
   every at, channel in campaign.channels {
     if channel.repeat_limit is some(limit) {
-      -limit.units <= level_units(campaign, a, at) - level_units(campaign, b, at) <= limit.units
+      allowed = allowed_units(point, channel, limit)
+      -allowed <= level_units(campaign, a, at) - level_units(campaign, b, at) <= allowed
     }
   }
 }
 
-spec fn agree_on(campaign: Campaign, measurements: [Measurement], at: Size) -> Bool {
-  if campaign.channels.get(at)?.repeat_limit is some(limit) {
+spec fn agree_on(campaign: Campaign, point: Point, measurements: [Measurement], at: Size) -> Bool {
+  if campaign.channels.get(at) is some(channel) and channel.repeat_limit is some(limit) {
     every a in measurements {
       every b in measurements {
-        level_units(campaign, a, at) - level_units(campaign, b, at) <= limit.units
+        level_units(campaign, a, at) - level_units(campaign, b, at)
+          <= allowed_units(point, channel, limit)
       }
     }
   }
@@ -55,31 +58,44 @@ spec fn units_at(readings: [Reading?], at: Size) -> Int {
 }
 
 // Returns the first channel's disagreement, or none if every pair agrees on every channel.
-pub fn find_disagreement(campaign: Campaign, measurements: [Measurement]) -> Disagreement? {
-  claim (result is none) == all_agree(campaign, measurements)
+pub fn find_disagreement(
+  campaign: Campaign,
+  point: Point,
+  measurements: [Measurement],
+) -> Disagreement? {
+  claim (result is none) == all_agree(campaign, point, measurements)
 
   if measurements.size < 2 { return none }
   for at in 0..campaign.channels.size {
-    if disagreement_on(campaign, measurements, at) is some(found) { return found }
+    if disagreement_on(campaign, point, measurements, at) is some(found) { return found }
   }
 
   none
 }
 
-fn disagreement_on(campaign: Campaign, measurements: [Measurement], at: Size) -> Disagreement? {
-  claim (result is none) == agree_on(campaign, measurements, at)
+fn disagreement_on(
+  campaign: Campaign,
+  point: Point,
+  measurements: [Measurement],
+  at: Size,
+) -> Disagreement? {
+  claim (result is none) == agree_on(campaign, point, measurements, at)
 
   limit = try campaign.channels[at].repeat_limit
+  slack = point.slack_on(campaign.channels[at])
   levels = measurements.map(measurement => level(campaign, measurement, at))
   lowest = try levels.find_min_by(it => it)
   highest = try levels.find_max_by(it => it)
   difference = levels[highest] - levels[lowest]
-  if difference <= limit { return none }
+
+  // With slack, a limit can be more than a Quantity holds, though not if a difference exceeds it.
+  if difference.units <= i128(limit.units) * slack { return none }
   Disagreement {
     channel: at,
     lowest: measurements[lowest],
     highest: measurements[highest],
     difference,
+    limit: limit * slack,
   }
 }
 

@@ -1,5 +1,5 @@
-import ./fixtures { campaign_of, dwell, point, run, zero }
-import ./inputs { Run, Zero }
+import ./fixtures { campaign_of, channels, criteria, dwell, in_buffet, point, run, zero }
+import ./inputs { Channel, Plan, Run, Slack, Zero }
 import ./stretches { Stretch }
 
 fn measurement(run_at: Size, zero_before: Size = 0) -> Measurement {
@@ -7,13 +7,13 @@ fn measurement(run_at: Size, zero_before: Size = 0) -> Measurement {
 }
 
 // Compares one run at each of these lifts, all between the same zeros.
-fn compare(lifts: [Reading]) -> Disagreement? {
+fn compare(lifts: [Reading], slack: Slack = 1) -> Disagreement? {
   runs = List.filled_by(
     lifts.size,
     at => run("{at}", dwell(10 * at, 0, List<Reading?>.filled(3, lifts[at]))),
   )
-  campaign = campaign_of([point("P", 0)], runs, [zero(-1, 0), zero(100, 0)])
-  find_disagreement(campaign, List.filled_by(lifts.size, at => measurement(at)))
+  campaign = campaign_of([in_buffet("P", 0, slack)], runs, [zero(-1, 0), zero(100, 0)])
+  find_disagreement(campaign, campaign.plan[0], List.filled_by(lifts.size, at => measurement(at)))
 }
 
 test "a level is the mean, less the mean of the zeros" {
@@ -33,8 +33,13 @@ test "repeats may differ by the limit, and no more" {
 }
 
 test "every pair is compared, and not just neighbors" {
-  expect compare([13, 11.5, 10])
-    == Disagreement { channel: 2, lowest: measurement(2), highest: measurement(0), difference: 3 }
+  expect compare([13, 11.5, 10]) == Disagreement {
+    channel: 2,
+    lowest: measurement(2),
+    highest: measurement(0),
+    difference: 3,
+    limit: 2,
+  }
 }
 
 test "a zero that moved between runs isn't a disagreement" {
@@ -43,5 +48,33 @@ test "a zero that moved between runs isn't a disagreement" {
     [run("1", dwell(10, 0, [5, 5, 5])), run("2", dwell(40, 0, [15, 15, 15]))],
     [zero(0, 0), zero(20, 0), zero(30, 10), zero(50, 10)],
   )
-  expect find_disagreement(campaign, [measurement(0), measurement(1, zero_before: 2)]) is none
+  expect find_disagreement(campaign, campaign.plan[0], [
+    measurement(0),
+    measurement(1, zero_before: 2),
+  ]) is none
+}
+
+test "slack lets repeats be that many times as far apart" {
+  expect compare([10, 16], slack: 3) is none
+  expect compare([10, 16.000000001], slack: 3)?.limit == 6
+}
+
+// The limit that a lift of -9e8 and one of 9e8 are found to exceed, if the channel's own is 1e9.
+// The zeros go the other way, so the levels are 3.6e9 apart.
+fn widest_limit(slack: Slack) -> Quantity? {
+  lift = Channel { ..channels[2], low: -1e9, high: 1e9, repeat_limit: 1e9 }
+  campaign = Campaign.new(
+    criteria,
+    channels[..2] + [lift],
+    Plan { points: [in_buffet("P", 0, slack)] },
+    [run("1", dwell(10, 0, [-9e8, -9e8, -9e8])), run("2", dwell(40, 0, [9e8, 9e8, 9e8]))],
+    [zero(0, 9e8), zero(20, 9e8), zero(30, -9e8), zero(50, -9e8)],
+  )
+  both = [measurement(0), measurement(1, zero_before: 2)]
+  find_disagreement(campaign, campaign.plan[0], both)?.limit
+}
+
+test "a limit with slack may go beyond 1e9, and doesn't overflow" {
+  expect widest_limit(3) == 3_000_000_000
+  expect widest_limit(each(4, 100)) is none
 }

@@ -132,9 +132,8 @@ fn drift(campaign: Campaign, before: Size, at: Size) -> Text {
 }
 
 fn disagreement(campaign: Campaign, found: Disagreement) -> Text {
-  channel = campaign.channels[found.channel]
-  limit = channel.repeat_limit else panic("only channels with a limit are compared")
-  "{channel.name} is {amount(found.difference)} higher (limit {amount(limit)})"
+  name = campaign.channels[found.channel].name
+  "{name} is {amount(found.difference)} higher (limit {amount(found.limit)})"
     + " in {place(campaign, found.highest.stretch)}, than in {place(campaign, found.lowest.stretch)}"
 }
 

@@ -1,5 +1,7 @@
 import ./assessment { assess }
-import ./fixtures { approached, campaign_of, channels, criteria, dwell, point, run, zero }
+import ./fixtures {
+  approached, campaign_of, channels, criteria, dwell, in_buffet, point, run, zero,
+}
 import ./inputs { Channel, Plan, Reading, Run, Sample, Time, Zero }
 
 const good_zeros: List<Zero> = [zero(0, 0), zero(99, 0)]
@@ -157,4 +159,17 @@ test "a reason names the channel at fault, with its own limit" {
     == "drag is 1 higher (limit 0.3) in run 1, 10 s to 12 s, than in run 2, 20 s to 22 s"
   expect details_with_drag([(5, none), (none, 1)])
     == "steady for only 0 of 3 samples; blank or out of range: lift, drag"
+}
+
+// The details of an angle of 2 with a slack of 3.
+fn details_in_buffet(take runs: List<Run>, take given: List<Zero> = good_zeros) -> Text {
+  campaign = campaign_of([in_buffet("P", 2, 3)], runs, given)
+  details(campaign, campaign.plan[0], verdicts.judge(campaign, 0))
+}
+
+test "a reason quotes the limit that the point was judged by" {
+  expect details_in_buffet([steady_run, run("2", dwell(20, 2, [12, 12, 12]))])
+    == "lift is 7 higher (limit 6) in run 2, 20 s to 22 s, than in run 1, 10 s to 12 s"
+  expect details_in_buffet([steady_run], [zero(0, 0), zero(20, 0.9)])
+    == "run 1, 10 s to 12 s: lift zero drifted by 0.9 (limit 0.5) from 0 s to 20 s"
 }

@@ -21,7 +21,7 @@ pub spec fn qualifies(campaign: Campaign, point: Point, stretch: Stretch) -> Boo
 // All that SPEC.md asks of an accepted point's measurements.
 pub spec fn justify(campaign: Campaign, point: Point, measurements: [Measurement]) -> Bool {
   measurements.size > 0
-    and repeats.all_agree(campaign, measurements)
+    and repeats.all_agree(campaign, point, measurements)
     and every measurement in measurements {
       qualifies(campaign, point, measurement.stretch)
         and serves(campaign, point, measurement.stretch)
@@ -78,7 +78,7 @@ spec fn valid_ones_agree(campaign: Campaign, point: Point) -> Bool {
   every a: Measurement, b: Measurement {
     if is_valid(campaign, point, a.stretch, a.zero_before)
         and is_valid(campaign, point, b.stretch, b.zero_before) {
-      repeats.agree(campaign, a, b)
+      repeats.agree(campaign, point, a, b)
     }
   }
 }
@@ -104,7 +104,7 @@ spec fn is_faultless(campaign: Campaign, point: Point) -> Bool {
           and zeros.hold_around(campaign, a.stretch, a.zero_before)
           and qualifies(campaign, point, b.stretch)
           and zeros.hold_around(campaign, b.stretch, b.zero_before) {
-        repeats.agree(campaign, a, b)
+        repeats.agree(campaign, point, a, b)
       }
     }
 }
@@ -161,7 +161,7 @@ pub fn judge(campaign: Campaign, at: Size) -> Verdict {
 
   (valid, latest_doubt) = check_zeros(campaign, used)
   prove are_the_valid_ones(campaign, point, valid)
-  prove repeats.all_agree(campaign, valid) == valid_ones_agree(campaign, point)
+  prove repeats.all_agree(campaign, point, valid) == valid_ones_agree(campaign, point)
 
   valid_stretches = valid.map(measurement => measurement.stretch)
   prove every stretch: Stretch {
@@ -172,7 +172,7 @@ pub fn judge(campaign: Campaign, at: Size) -> Verdict {
     return :doubtful(latest_doubt else panic("there were enough visits, so some weren't valid"))
   }
 
-  if repeats.find_disagreement(campaign, valid) is some(disagreement) {
+  if repeats.find_disagreement(campaign, point, valid) is some(disagreement) {
     return :doubtful(:repeats_disagree(disagreement))
   }
 

@@ -1,4 +1,4 @@
-import ./fixtures { approached, campaign_of, dwell, point, run, zero }
+import ./fixtures { approached, campaign_of, dwell, in_buffet, point, run, zero }
 import ./inputs { Approach, Reading, Run, Zero }
 
 const good_zeros: List<Zero> = [zero(0, 0), zero(100, 0)]
@@ -139,4 +139,23 @@ test "an approach lasts through a gust, but not through a zero" {
 test "a spell with a zero in it has the approach of its longest stretch" {
   runs: List<Run> = [coming_from(0, 10, 5), run("10", dwell(16, 2, [9, 9, 9, 9]))]
   expect rising_verdict(runs, good_zeros + [zero(15.5, 0)]) is :missing(:never_approached(_))
+}
+
+test "no slack saves a point between zeros that drifted" {
+  campaign = campaign_of(
+    [in_buffet("P", 2, each(2, 100))],
+    [run("1", dwell(10, 2, [5, 5, 5]))],
+    [zero(0, 0), zero(20, 0.500000001)],
+  )
+  expect judge(campaign, 0) == :doubtful(:bad_zeros(first_three(0), :drifted(0, 2)))
+}
+
+test "more slack can bring in a stretch that disagrees, or one that has a zero in it" {
+  (rest, between) = each<(Run, List<Zero>)>(
+    (run("2", dwell(20, 2, [50, 54, 50])), []),
+    (run("1", dwell(13, 2, [9, 9])), [zero(12.5, 0)]),
+  )
+  runs: List<Run> = [run("1", dwell(10, 2, [5, 5, 5])), rest]
+  expect verdict_of(runs, good_zeros + between) is :accepted([_])
+  expect judge(campaign_of([in_buffet("P", 2, 2)], runs, good_zeros + between), 0) is :doubtful(_)
 }
