@@ -84,11 +84,15 @@ fn targets(campaign: Campaign, point: Point) -> Text {
 
 pub fn details(campaign: Campaign, point: Point, verdict: Verdict) -> Text {
   match verdict {
-    :accepted(measurements) => measurements
-      .map(measurement => {
+    :accepted(measurements) => {
+      var parts = measurements.map(measurement => {
         "{place(campaign, measurement.stretch)}, {measurement.stretch.size().with_noun("sample", "samples")}"
       })
-      .join("; ")
+
+      // So that nobody takes it for a quiet point.
+      if point.slack > 1 { parts.push("slack {point.slack}") }
+      parts.join("; ")
+    }
     :doubtful(:bad_zeros(stretch, fault)) =>
       "{place(campaign, stretch)}: {zero_fault(campaign, fault)}"
     :doubtful(:repeats_disagree(found)) =>

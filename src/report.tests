@@ -173,3 +173,8 @@ test "a reason quotes the limit that the point was judged by" {
   expect details_in_buffet([steady_run], [zero(0, 0), zero(20, 0.9)])
     == "run 1, 10 s to 12 s: lift zero drifted by 0.9 (limit 0.5) from 0 s to 20 s"
 }
+
+test "an accepted point's details end with its slack, even if it didn't need any" {
+  expect details_in_buffet([steady_run]) == "run 1, 10 s to 12 s, 3 samples; slack 3"
+  expect details_in_buffet([run("1", dwell(10, 2, [5, 5, 12]))]) == "steady for only 2 of 3 samples"
+}
