@@ -13,6 +13,7 @@ table Name | text: Text {
 table Column  | heading: Text | is_stray: Bool {
   ignore_runs | "ignore_runs" | false
   approach    | "approach"    | false
+  slack       | "slack"       | false
   measured    | " lift "      | false
   blank       | ""            | false
   misspelled  | "Ignore_runs" | true

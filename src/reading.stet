@@ -1,11 +1,11 @@
 // Reads each kind of input from CSV. Columns are found by name, and any others are passed over.
 import ./inputs {
-  Approach, Channel, Direction, Limit, Plan, Point, Reading, Role, Run, Sample, Zero,
+  Approach, Channel, Direction, Limit, Plan, Point, Reading, Role, Run, Sample, Slack, Zero,
 }
 import ./sheet { Sheet }
 
 // The other files have a column for each channel beside these.
-const reserved_names = ["point", "configuration", "ignore_runs", "approach", "run", "time"]
+const reserved_names = ["point", "configuration", "ignore_runs", "approach", "slack", "run", "time"]
 
 pub fn read_channels(text: Str) -> List<Channel> fails sheet.Error {
   var rows = Sheet(text)
@@ -49,10 +49,14 @@ pub fn read_plan(text: Str, channels: [Channel]) -> Plan fails sheet.Error {
   configuration = rows.column("configuration")
   ignore_runs = rows.find_column("ignore_runs")
   approach = rows.find_column("approach")
+  slack = rows.find_column("slack")
   columns = channel_columns(rows, channels, channel => channel.role == :set)
 
   var points = List<Point>()
   while rows.next() {
+    // A spreadsheet's column of 1s may run on below the plan, and has to change nothing.
+    if slack is some(column) and rows.has_only(column) and slack_in(rows, column) == 1 { continue }
+
     points.push(Point {
       name: rows.name(name),
       configuration: rows.name(configuration),
@@ -63,12 +67,15 @@ pub fn read_plan(text: Str, channels: [Channel]) -> Plan fails sheet.Error {
       } else {
         none
       },
+      slack: if slack is some(column) { slack_in(rows, column) } else { 1 },
     })
   }
 
   Plan {
     points,
-    unused_columns: rows.other_headings(columns + [name, configuration, ignore_runs, approach]),
+    unused_columns: rows.other_headings(
+      columns + [name, configuration, ignore_runs, approach, slack]
+    ),
   }
 }
 
@@ -89,6 +96,18 @@ fn optional_approach(rows: Sheet, column: Int, channels: [Channel]) -> Approach?
   }
 
   fail rows.error(column, "expected a set channel's name, a space, and rising or falling")
+}
+
+type Whole = Decimal(0)
+
+// It's read as a decimal, since a spreadsheet may write 3 as 3.0.
+fn slack_in(rows: Sheet, column: Int) -> Slack {
+  if rows.cell(column).is_empty() { return 1 }
+  if Whole.read(rows.cell(column)) is some(number) and Slack.of(number.units) is some(slack) {
+    return slack
+  }
+
+  fail rows.error(column, "expected a whole number from 1 to 100, or a blank")
 }
 
 fn split_names(cell: Str) -> List<Text> {

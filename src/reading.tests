@@ -36,7 +36,7 @@ test "a channel needs a known role and a name of its own" {
     message: "role: expected set or measured",
   }
 
-  name = each("point", "configuration", "ignore_runs", "approach", "run", "time")
+  name = each("point", "configuration", "ignore_runs", "approach", "slack", "run", "time")
   expect refusal(() => {
     _ = read_channels(channels_header + "{name},set,0,80,0.1,,\n")
   }) == sheet.Error { line: 2, message: "channel: {name} is the name of another column" }
@@ -52,7 +52,7 @@ test "a plan is read, whatever the order of its columns" {
 }
 
 test "a plan's unused columns are all but its own, the channels' and the blank ones" {
-  header = "time,point,, Lift ,lift,configuration,,speed,alpha,ignore_runs,approach, ,run\n"
+  header = "time,point,, Lift ,lift,configuration,,speed,alpha,ignore_runs,approach, ,slack,run\n"
   expect read_plan(header, channels).unused_columns == ["time", "Lift", "run"]
 }
 
@@ -107,6 +107,30 @@ test "any other approach is refused" {
     line: 2,
     message: "approach: expected a set channel's name, a space, and rising or falling",
   }
+}
+
+fn slacks_in(rows: Str) -> List<Slack> fails sheet.Error {
+  read_plan("point,slack,configuration,speed,alpha\n{rows}", channels).points.map(it => it.slack)
+}
+
+test "a slack is a whole number from 1 to 100, or a blank for 1" {
+  (cell, slack) =
+    each(("", 1), (" ", 1), ("1", 1), (" 3.0 ", 3), ("+3", 3), ("1e1", 10), ("100", 100))
+  expect slacks_in("A,{cell},clean,30,2\n") == [slack]
+  expect slacks_in("A,3.{"0".repeat(30)},clean,30,2\n") == [3]
+}
+
+test "any other slack is refused, and not rounded" {
+  cell = each("0", "-3", "101", "2.5", "3.0000000001", "0.9999999999", "1e99", "NaN", "x3", "3 3")
+  expect slacks_in("A,{cell},clean,30,2\n") fails sheet.Error {
+    line: 2,
+    message: "slack: expected a whole number from 1 to 100, or a blank",
+  }
+}
+
+test "a row with nothing but a slack of 1 is passed over, as it would be without the column" {
+  expect slacks_in("A,2,clean,30,2\n,1,,,\n ,1.0,, ,\n") == [2]
+  expect slacks_in(each(",2,,,", ",x,,,", "A,1,,,", ",1,,,2")) fails sheet.Error { line: 2, .. }
 }
 
 test "samples are split into runs by name and by configuration" {

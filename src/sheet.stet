@@ -53,6 +53,12 @@ pub fn Sheet.error(self, column: Int, message: Str) -> Error {
 
 pub fn Sheet.cell(self, column: Int) -> Str { @rows.row[column].trim() }
 
+// Whether the current row is blank, apart from this column.
+pub fn Sheet.has_only(self, column: Int) -> Bool {
+  @rows.row[..column].all(cell => cell.is_blank())
+    and @rows.row[column + 1..].all(cell => cell.is_blank())
+}
+
 pub fn Sheet.name(self, column: Int) -> Str fails Error {
   if @cell(column).is_empty() { fail @error(column, "can't be blank") }
   @cell(column)
