@@ -17,6 +17,7 @@ type Offset = Int where 0 <= it <= 2
 type RunName = Int where 0 <= it <= 3
 type Length = Int where 1 <= it <= 4
 type Gap = Int where 2 <= it <= 4
+type Slack = Int where 1 <= it <= 3
 
 table Instrument | is_set: Bool | low: Int | high: Int | tolerance: Int | drift: Int?
     | repeat: Int? {
@@ -63,8 +64,8 @@ type Step =
 // The model takes about the third power of the number of samples.
 type Steps = List<Step> where it.size <= 24
 
-// `ignored` has the runs that each listing of a condition sets aside.
-data Settings { required: Length, max_gap: Gap, ignored: [RunName?; 3] }
+// `ignored` has the runs that each listing of a condition sets aside, and `slacks` has its slack.
+data Settings { required: Length, max_gap: Gap, ignored: [RunName?; 3], slacks: [Slack?; 3] }
 
 // A reading for each instrument.
 type Readings = [Int?; 5]
@@ -88,6 +89,7 @@ data Planned {
   listing: Int,
   ignored: Int?,
   approach: (Instrument, Way)?,
+  slack: Int?,
 }
 
 data Window { start: Int, end: Int }
@@ -183,6 +185,7 @@ fn World.plan(self) -> List<Planned> {
             listing: at + 1,
             ignored,
             approach,
+            slack: @settings.slacks[at],
           })
         }
       }
@@ -193,6 +196,11 @@ fn World.plan(self) -> List<Planned> {
 }
 
 fn Planned.targets(self) -> List<(Instrument, Int)> { [(:speed, @speed), (:alpha, @angle)] }
+
+// What an instrument's tolerance and repeat limit are multiplied by.
+fn Planned.factor(self, instrument: Instrument) -> Int {
+  if instrument.is_set { 1 } else { @slack else 1 }
+}
 
 // A reading that's blank or beyond the range isn't off target.
 fn is_away(row: Row, point: Planned) -> Bool {
@@ -232,11 +240,11 @@ fn World.values(self, window: Window, instrument: Instrument) -> List<Int> {
 }
 
 // Every instrument's readings are within its tolerance of some level.
-fn World.is_settled(self, window: Window) -> Bool {
+fn World.is_settled(self, window: Window, point: Planned) -> Bool {
   Instrument.all.all(instrument => {
     values = @values(window, instrument)
     lowest = values.min() else panic("a window isn't empty")
-    values.all(value => value - lowest <= 2 * instrument.tolerance)
+    values.all(value => value - lowest <= 2 * instrument.tolerance * point.factor(instrument))
   })
 }
 
@@ -249,7 +257,7 @@ fn World.stretches(self, point: Planned) -> List<Window> {
     }
 
     windows
-      .filter(window => @is_settled(window))
+      .filter(window => @is_settled(window, point))
       .max_by(window => (window.end - window.start, window.start))
   })
 }
@@ -317,14 +325,14 @@ fn World.both_zeros(self, window: Window) -> List<Int>? {
 }
 
 // Whether one of a's levels is more than its repeat limit above b's, in exact fractions.
-fn World.is_too_high(self, a: Window, b: Window) -> Bool {
+fn World.is_too_high(self, a: Window, b: Window, point: Planned) -> Bool {
   (size_a, size_b) = (a.end - a.start, b.end - b.start)
   zeros_a = @both_zeros(a) else panic("a is valid")
   zeros_b = @both_zeros(b) else panic("b is valid")
   Instrument.all.any(it => {
     it.repeat is some(limit)
       and 2 * (@values(a, it).sum() * size_b - @values(b, it).sum() * size_a)
-        > (2 * limit + zeros_a[Int(it)] - zeros_b[Int(it)]) * size_a * size_b
+        > (2 * limit * point.factor(it) + zeros_a[Int(it)] - zeros_b[Int(it)]) * size_a * size_b
   })
 }
 
@@ -350,7 +358,7 @@ fn World.outcome(self, point: Planned) -> Outcome {
   valid = found.filter(window => @both_zeros(window) is not none)
   if @visit_count(found, point) < point.listing { return :missing }
   if @visit_count(valid, point) < point.listing { return :bad_zeros }
-  if valid.any(a => valid.any(b => @is_too_high(a, b))) { return :disagreement }
+  if valid.any(a => valid.any(b => @is_too_high(a, b, point))) { return :disagreement }
   :accepted(valid.map(window => (@rows[window.start].time, @rows[window.end - 1].time)))
 }
 
@@ -367,9 +375,9 @@ pub fn World.report(self) -> List<Text> {
     outcome = @outcome(point)
     counts.increment(status(outcome))
     if outcome is :accepted(spans) {
-      lines.push(
-        "P{at} {point.configuration} accepted {spans.map(span => @describe(span)).join("; ")}"
-      )
+      places = spans.map(span => @describe(span)).join("; ")
+      ending = if point.slack is some(slack) and slack > 1 { "; slack {slack}" } else { "" }
+      lines.push("P{at} {point.configuration} accepted {places}{ending}")
     } else {
       lines.push("P{at} {point.configuration} {status(outcome)}")
       to_repeat.get_or_insert(point.configuration, [])
@@ -431,11 +439,11 @@ pub fn World.files(self) -> Files {
     )
   }
 
-  var plan = "point,configuration,alpha,speed,ignore_runs,approach\n"
+  var plan = "point,configuration,alpha,speed,slack,ignore_runs,approach\n"
   for at, point in @plan() {
     approach = point.approach.map(((swept, way)) => "{swept} {way}") else ""
     plan.add(
-      "P{at},{point.configuration},{point.angle},{point.speed},{cell(point.ignored)},{approach}\n"
+      "P{at},{point.configuration},{point.angle},{point.speed},{cell(point.slack)},{cell(point.ignored)},{approach}\n"
     )
   }
 
@@ -501,6 +509,7 @@ pub fn World.busy(seed: Int) -> World {
     required: 1 + rng.below(4),
     max_gap: 2 + rng.below(3),
     ignored: [RunName.of(rng.below(8)), RunName.of(rng.below(8)), RunName.of(rng.below(8))],
+    slacks: [Slack.of(rng.below(4)), Slack.of(rng.below(4)), Slack.of(rng.below(4))],
   }
 
   World.record(outer_zero + steps + outer_zero, settings)
@@ -509,7 +518,7 @@ pub fn World.busy(seed: Int) -> World {
 fn busy_step(edit rng: random.Rng) -> Step {
   configuration = Configuration.all[rng.below(2)]
   instrument = Instrument.all[rng.below(5)]
-  match rng.below(37) {
+  match rng.below(41) {
     0 => :set_speed(3 + rng.below(2))
     1 => :set_drag(rng.below(6))
     2 => :set_heat(rng.below(6))
@@ -524,6 +533,7 @@ fn busy_step(edit rng: random.Rng) -> Step {
     15 => :blank_zero(none)
     16..=19 => :dwell(rng.below(4), rng.below(6), 1 + rng.below(4))
     20 => :stuck_zeros(instrument, Loss.all[rng.below(5)], rng.below(4))
+    21..=24 => :dwell(rng.below(4), 4 * rng.below(2), 1 + rng.below(4))  // Too far for any slack.
     else => :dwell(rng.below(4), 1 + rng.below(2), 1 + rng.below(4))
   }
 }
@@ -533,16 +543,19 @@ test "every verdict of a busy campaign matches the model's" (seed: Int) {
 }
 
 test "busy campaigns give each listing every outcome, with an approach and without" {
-  var seen = Set<(Int, Bool, Text)>()
+  var seen = Set<(Int, Bool, Text)>(), seen_with_slack = Set<(Int, Text)>()
   for seed in 0..40 {
     world = World.busy(seed)
     expect_same_verdicts(world)
     for point in world.plan() {
-      _ = seen.add((point.listing, point.approach is none, "{world.outcome(point)}".cut('(').0))
+      kind = Text("{world.outcome(point)}".cut('(').0)
+      _ = seen.add((point.listing, point.approach is none, kind))
+      _ = seen_with_slack.add((point.slack else 1, kind))
     }
   }
 
   expect seen.size == 3 * 2 * 4
+  expect seen_with_slack.size == 3 * 4
 }
 
 // What the details of a disagreement should end with, going by the two stretches that they name.
