@@ -813,6 +813,17 @@ test "a channel can't be named slack" with scenarios {
   })
 }
 
+test "slacks that are all blank or 1 change nothing" with scenarios {
+  with_example(() => {
+    (first, rest) = (each("", "1"), each("", "1", "1.0"))
+    lines = example_plan.lines()
+    past_the_end = ",".repeat(lines[0].count(","))
+    rows = (lines[2..] + [past_the_end[..]]).map(line => "{line},{rest}\n")
+    write_file("plan", "{lines[0]},slack\n{lines[1]},{first}\n{rows.join("")}")
+    expect tunnel("samples") == CommandResult { exit_code: 1, stdout: example_report }
+  })
+}
+
 fn judge_files(given: naming.Files) -> CommandResult {
   write_file("plan", given.plan)
   for at, text in given.samples { write_file("log{at}", text) }

@@ -3,7 +3,7 @@
 import random
 import ./assessment { assess }
 import ./campaign { Campaign }
-import ./inputs { Criteria, MaxGap }
+import ./inputs { Criteria, MaxGap, Plan }
 import ./reading
 import ./report { details }
 import ./verdicts
@@ -600,4 +600,20 @@ test "a reading beyond its range counts for no more than a blank one" (seed: Int
   }
 
   expect real_outcomes(markers) == real_outcomes(blanks)
+}
+
+test "one point's slack never changes another's verdict or details" (seed: Int) {
+  before = real_campaign(World.busy(seed))
+  var points = copy before.plan, rng = random.new(seed)
+  for edit point in points {
+    if rng.below(2) == 0 { point.slack = [1, 2, 3, 100][rng.below(4)] }
+  }
+
+  after = Campaign.new(before.criteria, before.channels, Plan { points }, before.runs, before.zeros)
+  (was, now) = (assess(before).verdicts, assess(after).verdicts)
+  for at, point in before.plan {
+    if after.plan[at] != point { continue }
+    expect now[at] == was[at]
+    expect details(after, point, now[at]) == details(before, point, was[at])
+  }
 }
