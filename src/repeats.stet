@@ -25,6 +25,14 @@ pub spec fn agree(campaign: Campaign, point: Point, a: Measurement, b: Measureme
   }
 }
 
+// The limit is the one that the point is judged by, and the difference is above it.
+pub spec fn has_its_limit(campaign: Campaign, point: Point, found: Disagreement) -> Bool {
+  campaign.channels.get(found.channel) is some(channel)
+    and channel.repeat_limit is some(limit)
+    and found.limit.units == allowed_units(point, channel, limit)
+    and found.difference > found.limit
+}
+
 spec fn agree_on(campaign: Campaign, point: Point, measurements: [Measurement], at: Size) -> Bool {
   if campaign.channels.get(at) is some(channel) and channel.repeat_limit is some(limit) {
     every a in measurements {
@@ -64,6 +72,7 @@ pub fn find_disagreement(
   measurements: [Measurement],
 ) -> Disagreement? {
   claim (result is none) == all_agree(campaign, point, measurements)
+  claim if result is some(found) { has_its_limit(campaign, point, found) }
 
   if measurements.size < 2 { return none }
   for at in 0..campaign.channels.size {

@@ -47,6 +47,40 @@ pub spec fn is_deserved(campaign: Campaign, at: Int, verdict: Verdict) -> Bool {
   }
 }
 
+// What a point deserves doesn't depend on any other point's slack.
+pub proof fn slack_is_its_own(a: Campaign, b: Campaign, at: Size, verdict: Verdict) {
+  require a.criteria == b.criteria, a.channels == b.channels, a.runs == b.runs, a.zeros == b.zeros
+  require at < a.plan.size, a.plan.size == b.plan.size, a.plan[at] == b.plan[at]
+  require every other, point in a.plan {
+    b.plan[other] == Point { ..point, slack: b.plan[other].slack }
+  }
+
+  claim is_deserved(a, at, verdict) == is_deserved(b, at, verdict)
+
+  point = a.plan[at]
+  prove listing(a.plan, at) == listing(b.plan, at)
+  prove every stretch: Stretch { is_steady(a, point, stretch) == is_steady(b, point, stretch) }
+  prove every stretch: Stretch { is_best(a, point, stretch) == is_best(b, point, stretch) }
+  prove every stretch: Stretch { serves(a, point, stretch) == serves(b, point, stretch) }
+  prove every stretch: Stretch { counts(a, point, stretch) == counts(b, point, stretch) }
+  prove every stretch: Stretch, before: Size {
+    is_valid(a, point, stretch, before) == is_valid(b, point, stretch, before)
+  }
+
+  prove every chosen: List<Stretch> {
+    are_separate(a, point, chosen) == are_separate(b, point, chosen)
+  }
+
+  prove every x: Measurement, y: Measurement {
+    repeats.agree(a, point, x, y) == repeats.agree(b, point, x, y)
+  }
+
+  prove valid_ones_agree(a, point) == valid_ones_agree(b, point)
+  prove has_visits(a, point, listing(a.plan, at)) == has_visits(b, point, listing(a.plan, at))
+  prove has_valid_visits(a, point, listing(a.plan, at))
+    == has_valid_visits(b, point, listing(a.plan, at))
+}
+
 // The stretch that one of the point's visits gives, if that's long enough and had its approach.
 spec fn counts(campaign: Campaign, point: Point, stretch: Stretch) -> Bool {
   qualifies(campaign, point, stretch)
@@ -115,6 +149,10 @@ pub fn judge(campaign: Campaign, at: Size) -> Verdict {
   spec planned = campaign.plan[at]
   claim is_deserved(campaign, at, result)
   claim if result is :accepted(measurements) { justify(campaign, planned, measurements) }
+
+  claim if result is :doubtful(:repeats_disagree(found)) {
+    repeats.has_its_limit(campaign, planned, found)
+  }
 
   // A planned repeat is never passed on the strength of an earlier listing's measurement.
   claim if result is :accepted(measurements) { measurements.size >= listing(campaign.plan, at) }
