@@ -142,6 +142,7 @@ pub fn keep_approached(campaign: Campaign, point: Point, found: [Stretch]) -> Li
       direction = look_back(campaign, point, approach.channel, stretch, earliest)
     }
 
+    // Either way, it's what looking back over the whole run would find.
     prove is_direction(campaign, point, approach.channel, stretch, direction)
     if direction == approach.direction { kept.push(stretch) }
   }

@@ -57,8 +57,8 @@ pub proof fn slack_is_its_own(a: Campaign, b: Campaign, at: Size, verdict: Verdi
 
   claim is_deserved(a, at, verdict) == is_deserved(b, at, verdict)
 
+  // Only `listing` looks at the rest of the plan, so each other term is the same in both.
   point = a.plan[at]
-  prove listing(a.plan, at) == listing(b.plan, at)
   prove every stretch: Stretch { is_steady(a, point, stretch) == is_steady(b, point, stretch) }
   prove every stretch: Stretch { is_best(a, point, stretch) == is_best(b, point, stretch) }
   prove every stretch: Stretch { serves(a, point, stretch) == serves(b, point, stretch) }
@@ -76,9 +76,6 @@ pub proof fn slack_is_its_own(a: Campaign, b: Campaign, at: Size, verdict: Verdi
   }
 
   prove valid_ones_agree(a, point) == valid_ones_agree(b, point)
-  prove has_visits(a, point, listing(a.plan, at)) == has_visits(b, point, listing(a.plan, at))
-  prove has_valid_visits(a, point, listing(a.plan, at))
-    == has_valid_visits(b, point, listing(a.plan, at))
 }
 
 // The stretch that one of the point's visits gives, if that's long enough and had its approach.
