@@ -1,11 +1,12 @@
 # Notes
 
 ## Open questions
-1. **Should slack multiply the drift limit too?** The ticket on slack multiplies a measured channel's
-   "tolerances and limits", which could include `drift_limit`. But SPEC.md says that excess drift
-   invalidates *all* points between those zeros, as does rule 2, and the ticket names neither. Zeros
-   are also read with the wind off, where there's no buffet. So for now it doesn't: a drift of 0.9
-   against a limit of 0.5 makes a point doubtful whatever its slack, and the reason quotes 0.5.
+1. **Should slack multiply the drift limit too?** The ticket on slack multiplies a measured
+   channel's "tolerances and limits", which could include `drift_limit`. But SPEC.md says that
+   excess drift invalidates *all* points between those zeros, as does rule 2, and the ticket names
+   neither. Zeros are also read with the wind off, where there's no buffet. So for now it doesn't: a
+   drift of 0.9 against a limit of 0.5 makes a point doubtful whatever its slack, and the reason
+   quotes 0.5.
 
 ## Rules that must always hold
 1. A point is never accepted without an unbroken stretch of at least the required number of

@@ -29,7 +29,7 @@ Each file is CSV with a header, as in [example/](example). Other columns are pas
 | File | Columns |
 |-|-|
 | channels | `channel`, `role`, `low`, `high`, `tolerance`, `drift_limit`, `repeat_limit` |
-| plan | `point`, `configuration`, one for each set channel, and optionally `ignore_runs` and `approach` |
+| plan | `point`, `configuration`, one for each set channel, and optionally `ignore_runs`, `approach` and `slack` |
 | samples | `run`, `configuration`, `time`, and one for each channel |
 | zeros | `time`, `configuration`, and one for each channel that has a drift limit |
 
@@ -38,6 +38,7 @@ Each file is CSV with a header, as in [example/](example). Other columns are pas
 - `time` is in seconds, on one clock for all runs and zeros. Samples may be in several files.
 - `ignore_runs` names the runs to set aside for that point, with `;` between them.
 - `approach` is blank, or has a set channel's name, a space, and `rising` or `falling`.
+- `slack` is a whole number from 1 to 100, or is blank, which means 1.
 - A zero with a blank configuration holds for every configuration.
 
 ## How a point is judged
@@ -90,6 +91,27 @@ Where any point's repeats disagree, and the two stretches that are named came fr
 the details end with the first such channel: `; alpha was rising in the first and falling in the
 second`.
 
+## Slack
+Past the stall the model shakes, and the balance never settles as it does in smooth flow. Give those
+points some slack, and leave the channels file as it is:
+
+    point,configuration,speed,alpha,slack
+    P8,clean,30,8,
+    P16,clean,30,16,3
+
+A point is judged as above, with each measured channel's tolerance and repeat limit multiplied by
+its **slack**. So at P16, a lift whose tolerance is 1 may span 6 in a stretch, and two repeats may
+be three times as far apart.
+
+- The instruments' ranges stay as they are, and so does everything about a set channel.
+- So do the drift limits. Zeros are read with the wind off, and too much drift invalidates every
+  point between them, whatever its slack.
+- Slack isn't part of the condition. A second listing with a different slack is still a planned
+  repeat, and each listing is judged with its own.
+
+If an accepted point's slack is above 1, its details end with it: `run 1, 16 s to 18 s, 3 samples;
+slack 3`. A reason that quotes a limit gives the one that the point was judged by.
+
 ## Warnings
 A name that matches nothing isn't an error, so that some of the files can be judged without the
 rest. But it may be mistyped, so the report warns of it, between the totals and the repeats:
@@ -98,11 +120,11 @@ rest. But it may be mistyped, so the report warns of it, between the totals and 
     Warning: no point is in configuration Clean.
     Warning: P1 ignores run 01, but clean has no such run.
 
-First come the plan's columns that aren't `point`, `configuration`, `ignore_runs`, `approach` or a
-channel, from left to right. Then come the configurations that have a run and no planned point, in
-order of their first samples. Last come the names in `ignore_runs` that no run in the point's
-configuration has, in the plan's order. A warning never changes a status, the list of repeats or the
-exit code.
+First come the plan's columns that aren't `point`, `configuration`, `ignore_runs`, `approach`,
+`slack` or a channel, from left to right. Then come the configurations that have a run and no
+planned point, in order of their first samples. Last come the names in `ignore_runs` that no run in
+the point's configuration has, in the plan's order. A warning never changes a status, the list of
+repeats or the exit code.
 
 ## Limits
 - A point that settles at two levels without leaving its target is judged on the longer alone. So a
@@ -111,6 +133,7 @@ exit code.
   cut to 0 hides a drift.
 - An overshoot that's shorter than the required samples goes unseen, even if it stalled the wing.
 - A run's first point has no approach unless the lead-in was recorded.
+- Slack can't tell shaking from creeping, so a stretch may take in more of the settling before it.
 
 ## The library
 Every module in src/ but main.stet is the library, which touches no files. Build the records in
@@ -140,6 +163,8 @@ pub fn configurations_to_refit(instruments: Str, plan: Str, samples: Str, zeros:
 
 To give a `Point` an approach, set `approach: Approach { channel: 1, direction: :rising }`, where the
 channel is given by its position, from 0. `Campaign.new` refuses one on a channel that isn't set.
+To give it a slack, set `slack: 3`. For a number that may not be from 1 to 100, `inputs.Slack.of`
+returns none if it isn't.
 
 All the samples are held in memory, and the time grows with a configuration's samples times its
 points. Three million samples of eight channels, against 1,000 points in one configuration, took
@@ -155,14 +180,21 @@ points. Three million samples of eight channels, against 1,000 points in one con
   Neighboring pieces of a run are joined, and nothing else is.
 
 **Proved of `assess`:**
-- Each point gets just the status that "How a point is judged" and "Approaches" give it, planned
-  repeats and `ignore_runs` included. So a point with enough valid visits is accepted if its valid
-  stretches agree, and otherwise never. If it has an approach, those are all the ones that had it.
+- Each point gets just the status that "How a point is judged", "Approaches" and "Slack" give it,
+  planned repeats and `ignore_runs` included. So a point with enough valid visits is accepted if its
+  valid stretches agree, and otherwise never. If it has an approach, those are all the ones that had
+  it.
+- Whatever its slack, every sample that a point is accepted on is on its targets and inside every
+  instrument's range.
+- One point's slack never changes another's status, or which stretches it's accepted on. That the
+  rest of its details stay the same is only tested.
+- A disagreement carries the repeat limit that the point was judged by.
 - A point with an approach is never accepted on a stretch that came from the other side, or from no
   known side. No stretch serves as both rising and falling on one channel, at the same targets.
 - An accepted point comes with all of its valid stretches, and no others. Each is steady and long
   enough, and was recorded in the point's configuration.
-- No sample of an accepted stretch lies between two neighboring zeros that drifted too far.
+- No sample of an accepted stretch lies between two neighboring zeros that drifted too far, by the
+  channels' own drift limits.
 - No point is accepted on a zero that was read at an end of its range other than 0, on a channel
   with a drift limit.
 - A point that has a steady stretch is never missing, unless it's a later listing of a condition, or
@@ -193,7 +225,9 @@ and a failed check stops the program with no report.
 - That each option's file is the one that's read, and that the report shows the verdicts and the
   repeats, with its configurations in order. The library and the command are compared with a slow
   model, on generated campaigns that have five channels, several files of samples, planned repeats,
-  approaches and `ignore_runs`.
+  approaches, slacks and `ignore_runs`.
+- That one point's slack never changes another's details, on generated campaigns, and that a column
+  of blanks and 1s leaves the report and the exit code as they were, by examples.
 - That a disagreement's details point out opposite approaches, against the slow model, and that they
   name the first such channel, by examples.
 - Which of the plan's columns are unused, and the order and wording of the warnings. On generated
