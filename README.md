@@ -179,47 +179,50 @@ points. Three million samples of eight channels, against 1,000 points in one con
 - It has each sample once, in order of time, under the run name and configuration that it came with.
   Neighboring pieces of a run are joined, and nothing else is.
 
-**Proved of `assess`:**
+**Proved of `assess`.** These rules go by the samples that were supplied, and by each spell's longest
+stretch alone. They don't rule out the cases under "Limits".
 - Each point gets just the status that "How a point is judged", "Approaches" and "Slack" give it,
-  planned repeats and `ignore_runs` included. So a point with enough valid visits is accepted if its
-  valid stretches agree, and otherwise never. If it has an approach, those are all the ones that had
-  it.
-- Whatever its slack, every sample that a point is accepted on is on its targets and inside every
-  instrument's range.
-- One point's slack never changes another's status, or which stretches it's accepted on. That the
-  rest of its details stay the same is only tested.
-- A disagreement carries the repeat limit that the point was judged by.
-- A point with an approach is never accepted on a stretch that came from the other side, or from no
-  known side. No stretch serves as both rising and falling on one channel, at the same targets.
+  planned repeats and `ignore_runs` included. So it's accepted just when it has enough valid visits
+  and its valid stretches all agree.
 - An accepted point comes with all of its valid stretches, and no others. Each is steady and long
   enough, and was recorded in the point's configuration.
-- No sample of an accepted stretch lies between two neighboring zeros that drifted too far, by the
-  channels' own drift limits.
+- Whatever its slack, every sample that a point is accepted on is on its targets and inside every
+  instrument's range.
+- No point is accepted on a sample between two neighboring zeros that drifted too far, whatever its
+  slack.
 - No point is accepted on a zero that was read at an end of its range other than 0, on a channel
   with a drift limit.
+- A point with an approach is accepted only on stretches that had it, as "Approaches" defines it.
+  That can't see a move beyond the instrument's range, or one in a file that was left out. No
+  stretch serves as both rising and falling on one channel, at the same targets.
+- One point's slack never changes another's status, or which stretches it's accepted on.
+- When repeats disagree, the verdict has the repeat limit that the point was judged by.
 - A point that has a steady stretch is never missing, unless it's a later listing of a condition, or
-  none of the stretches that its spells give had its approach.
+  none of its stretches had its approach.
 - Each point that isn't accepted is listed to repeat once, under its own configuration, and no
   accepted point is.
 - There's one warning for each configuration that has a run and no point, for each run that a point
-  ignores and its configuration doesn't have, and for each of the plan's `unused_columns`. There are
-  no others. Finding the unused columns in the CSV is only tested.
+  ignores and its configuration doesn't have, and for each unused column that was found in the plan.
+  There are no others. Finding those columns is only tested.
 
 **Proved of the command:**
 - It judges by the `--required-samples` and `--max-gap` that it was given, and loses no channel,
   point, unused column, zero or sample between reading the CSV and judging.
 - It then prints the library's report, and exits with 0 if every point was accepted and with 1 if
   not, or with 3 if the report couldn't be written.
-- If a file can't be used, it exits with 2, and writes no report.
+- When it refuses a file, it exits with 2, and writes no report. Noticing that a file is absent, or
+  has a bad cell or column, is only tested.
 
 **Where the proofs stop.** They begin at the records that are read from CSV and the parsed options,
-and end at the verdicts, the list of repeats and the warnings. They cover the calls that return. That
-none panics isn't proved: indexes and arithmetic that aren't proved safe are checked at run time,
-and a failed check stops the program with no report.
+and end at the verdicts, the list of repeats, the warnings and the exit code. That the report's text
+shows them correctly is only tested. Nor is it proved that the program never panics: indexes and
+arithmetic that aren't proved safe are checked at run time, and a failed check stops it with no
+report.
 
 **Only tested:**
-- Reading CSV: that each row becomes the right record and each number is rounded to the nearest, on
-  generated files, and that bad cells and columns are refused, by examples.
+- Reading CSV: that points, samples and zeros become the right records and each number is rounded to
+  the nearest, on generated files. Reading channels, approaches and slacks, and refusing bad cells
+  and columns, by examples.
 - That an option can't be given twice, and that hundreds of measured channels don't slow the search.
 - That approaches add little time, in a long run that gusts split into many stretches.
 - That each option's file is the one that's read, and that the report shows the verdicts and the
