@@ -824,6 +824,30 @@ test "slacks that are all blank or 1 change nothing" with scenarios {
   })
 }
 
+test "a column that isn't used doesn't get a file refused" with scenarios {
+  with_small_tunnel(() => {
+    zeros = """
+      time,configuration,alpha,lift,"Notes
+      (optional)"
+      0,,n/a,0,"cold, 3"" strip"
+      100,,n/a,0,
+      """
+    samples = "run,configuration,time,alpha,lift, , \n1,clean,10,4,100,,\n1,clean,11,4,100,,\n"
+    stdout = """
+      Point  Configuration  Status    Details
+      P1     clean          accepted  run 1, 10 s to 11 s, 2 samples
+
+      1 accepted, 0 doubtful, 0 missing.
+
+      Nothing to repeat.
+
+      """
+    (file, text) = each(("zeros", zeros), ("samples", samples))
+    write_file(file, text)
+    expect tunnel("samples", short_stretches) == CommandResult { exit_code: 0, stdout }
+  })
+}
+
 fn judge_files(given: naming.Files) -> CommandResult {
   write_file("plan", given.plan)
   for at, text in given.samples { write_file("log{at}", text) }
