@@ -36,6 +36,7 @@
 16. Slack never lets a point be accepted off its targets, or on a reading that's out of range.
 17. With every slack blank or 1, the report and the exit code are those of the same plan without the
     column.
+18. Short of a refusal, a column that's passed over never changes a status or its details.
 
 ## Other rules that a user would notice
 - A difference that's exactly at a tolerance or a limit is allowed.
@@ -98,6 +99,8 @@
   one name, an empty plan, an empty range, no set channel, and a target for a measured channel. The
   library also refuses a run with no samples, and targets or readings that don't match the channels.
 - A file has to be UTF-8, and no two of its columns may share a name, even if they're passed over.
+  Any number of headings may be blank, as one of only spaces or tabs is.
+- A row with text only in a column that's passed over isn't empty, so it's refused.
 - A file needn't end with a line break, so one that's cut short in its last number is read as it
   stands.
 - An option that's given twice is refused, so all the zeros have to be in one file.

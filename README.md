@@ -39,7 +39,8 @@ Each file is CSV with a header, as in [example/](example). Other columns are pas
 - `ignore_runs` names the runs to set aside for that point, with `;` between them.
 - `approach` is blank, or has a set channel's name, a space, and `rising` or `falling`.
 - `slack` is a whole number from 1 to 100, or is blank, which means 1.
-- A zero with a blank configuration holds for every configuration.
+- A zero with a blank configuration holds for every configuration. In the zeros, the column of a
+  channel with no drift limit is passed over, whatever text it has.
 
 ## How a point is judged
 A **steady stretch** has at least `--required-samples` samples in a row, from one run in the point's
@@ -223,6 +224,7 @@ report.
 - Reading CSV: that points, samples and zeros become the right records and each number is rounded to
   the nearest, on generated files. Reading channels, approaches and slacks, and refusing bad cells
   and columns, by examples.
+- That a column that's passed over changes nothing that's read, on generated files of each kind.
 - That an option can't be given twice, and that hundreds of measured channels don't slow the search.
 - That approaches add little time, in a long run that gusts split into many stretches.
 - That each option's file is the one that's read, and that the report shows the verdicts and the

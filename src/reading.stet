@@ -50,7 +50,13 @@ pub fn read_plan(text: Str, channels: [Channel]) -> Plan fails sheet.Error {
   ignore_runs = rows.find_column("ignore_runs")
   approach = rows.find_column("approach")
   slack = rows.find_column("slack")
-  columns = channel_columns(rows, channels, channel => channel.role == :set)
+  columns = channels.map(channel => {
+    if channel.role == :set {
+      some(rows.column(channel.name))
+    } else {
+      rows.find_column(channel.name)
+    }
+  })
 
   var points = List<Point>()
   while rows.next() {
@@ -120,7 +126,7 @@ pub fn read_runs(text: Str, channels: [Channel]) -> List<Run> fails sheet.Error 
   name = rows.column("run")
   configuration = rows.column("configuration")
   time = rows.column("time")
-  columns = channel_columns(rows, channels, _ => true)
+  columns = channels.map(channel => some(rows.column(channel.name)))
 
   var runs = List<Run>()
   while rows.next() {
@@ -140,11 +146,14 @@ pub fn read_runs(text: Str, channels: [Channel]) -> List<Run> fails sheet.Error 
   runs
 }
 
+// A channel with no drift limit has no zero, so its column is passed over.
 pub fn read_zeros(text: Str, channels: [Channel]) -> List<Zero> fails sheet.Error {
   var rows = Sheet(text)
   time = rows.column("time")
   configuration = rows.column("configuration")
-  columns = channel_columns(rows, channels, channel => channel.drift_limit is not none)
+  columns = channels.map(channel => {
+    if channel.drift_limit is none { none } else { some(rows.column(channel.name)) }
+  })
 
   var zeros = List<Zero>()
   while rows.next() {
@@ -164,19 +173,4 @@ pub fn read_zeros(text: Str, channels: [Channel]) -> List<Zero> fails sheet.Erro
 
 fn readings(rows: Sheet, columns: [Int?]) -> List<Reading?> {
   columns.map(column => rows.reading(try column))
-}
-
-// Returns each channel's column, which is none if it isn't there and isn't required.
-fn channel_columns(
-  rows: Sheet,
-  channels: [Channel],
-  is_required: fn(Channel) -> Bool,
-) -> List<Int?> {
-  channels.map(channel => {
-    if is_required(channel) {
-      some(rows.column(channel.name))
-    } else {
-      rows.find_column(channel.name)
-    }
-  })
 }

@@ -278,7 +278,7 @@ test "every row of zeros is read" (rows: List<(Row, Bool)>) {
     expected.push(Zero { time: inputs.Time(row.time), configuration, readings: row.readings() })
   }
 
-  expect read_zeros(text, channels[..2]) == expected
+  expect read_zeros(text, channels[..2].map(it => Channel { ..it, drift_limit: 1 })) == expected
 }
 
 test "every row of a plan is read" (rows: List<(Name, Name, Small, List<Name>)>) {

@@ -9,12 +9,19 @@ Error is Shown {
   fn text(self) -> Text { "line {@line}: {@message}" }
 }
 
-pub type Sheet { rows: csv.Reader }
+pub type Sheet { headings: List<Text>, rows: csv.Reader }
 
+// csv.named_reader would compare the headings before they're trimmed, and so refuse two blank ones.
 pub fn Sheet.new(text: Str) -> Sheet fails Error {
-  var rows = csv.named_reader(text, ',') catch e { fail malformed(e) }
-  rows.rename_columns(name => name.trim()) catch e { fail malformed(e) }
-  Sheet { rows }
+  var rows = csv.reader(text, ',')
+  _ = rows.next() catch e { fail malformed(e) }
+  headings = rows.row.map(heading => Text(heading.trim()))
+  names = headings.filter(heading => not heading.is_empty())
+  if Set.of(names).size < names.size {
+    fail malformed(csv.ParseError { line: rows.line, kind: :duplicate_column })
+  }
+
+  Sheet { headings, rows }
 }
 
 fn malformed(problem: csv.ParseError) -> Error {
@@ -26,11 +33,15 @@ pub fn Sheet.next(edit self) -> Bool fails Error {
   loop {
     has_row = @rows.next() catch e { fail malformed(e) }
     if not has_row { return false }
+    if @rows.row.size != @headings.size {
+      fail malformed(csv.ParseError { line: @rows.line, kind: :wrong_cell_count })
+    }
+
     if @rows.row.any(cell => not cell.is_blank()) { return true }
   }
 }
 
-pub fn Sheet.find_column(self, name: Str) -> Int? { @rows.names.find_where(own => own == name) }
+pub fn Sheet.find_column(self, name: Str) -> Int? { @headings.find_where(own => own == name) }
 
 pub fn Sheet.column(self, name: Str) -> Int fails Error {
   @find_column(name) else fail Error { line: @rows.line, message: "there's no column named {name}" }
@@ -39,7 +50,7 @@ pub fn Sheet.column(self, name: Str) -> Int fails Error {
 // The headings of all but these columns, from left to right, without any that are blank.
 pub fn Sheet.other_headings(self, columns: [Int?]) -> List<Text> {
   var others = List<Text>()
-  for column, heading in @rows.names {
+  for column, heading in @headings {
     if not columns.has(column) and not heading.is_empty() { others.push(heading) }
   }
 
@@ -48,7 +59,7 @@ pub fn Sheet.other_headings(self, columns: [Int?]) -> List<Text> {
 
 // A failure for one of the current row's cells.
 pub fn Sheet.error(self, column: Int, message: Str) -> Error {
-  Error { line: @rows.line, message: "{@rows.names[column]}: {message}" }
+  Error { line: @rows.line, message: "{@headings[column]}: {message}" }
 }
 
 pub fn Sheet.cell(self, column: Int) -> Str { @rows.row[column].trim() }

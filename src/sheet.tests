@@ -23,9 +23,20 @@ test "a column is only found by its exact name" {
 test "malformed CSV is refused, with its line" {
   expect Sheet("\"a,b\n") fails Error { line: 1, .. }
   expect Sheet("a, a\n") fails Error { line: 1, .. }
-  var rows = Sheet("a,b\n1,2\n3\n")
+  var rows = Sheet("a,b\n1,2\n{each("3", "3,4,5", ",,")}\n")
   expect rows.next()
-  expect rows.next() fails Error { line: 3, .. }
+  expect rows.next() fails Error {
+    line: 3,
+    message: "a row has a different number of cells than the header",
+  }
+}
+
+test "any number of headings may be blank" {
+  expect Sheet(" ,a, ,,,\" \",b\n").other_headings([]) == ["a", "b"]
+}
+
+test "an empty file has no columns" {
+  expect Sheet(each("", "\n\n")).column("a") fails Error { line: 1, .. }
 }
 
 test "readings are exact, and extra places are rounded" {
