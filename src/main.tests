@@ -848,6 +848,28 @@ test "a column that isn't used doesn't get a file refused" with scenarios {
   })
 }
 
+test "ditto marks don't swallow a zero or a point" with scenarios {
+  with_small_tunnel(() => {
+    zeros = """
+      time,configuration,lift,note
+      0,,0,cold
+      20,,0,"
+      50,,0.9,"
+      100,,0,ok
+      """
+    plan = """
+      point,configuration,alpha,remark
+      P8,clean,8,tufts
+      P4,clean,4,"
+      P16,clean,16,"
+      """
+    (file, text, column) = each(("zeros", zeros, "note"), ("plan", plan, "remark"))
+    write_file(file, text)
+    expect tunnel("samples", short_stretches)
+      == refusal("{file}: line 3: {column}: can't run over more than one line; check its quotes")
+  })
+}
+
 fn judge_files(given: naming.Files) -> CommandResult {
   write_file("plan", given.plan)
   for at, text in given.samples { write_file("log{at}", text) }
