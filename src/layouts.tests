@@ -95,3 +95,36 @@ test "other columns change nothing that's read, unless a heading is repeated" (o
     }
   }
 }
+
+// What people type in a column of notes.
+table Note | text: Text {
+  blank    | ""
+  word     | "cold"
+  ditto    | "\""
+  opened   | "\"cold"
+  inches   | "3\""
+  quoted   | "\"cold, 3\"\" strip\""
+}
+
+table Ending | text: Text {
+  lf         | "\n"
+  cr_lf      | "\r\n"
+  cr         | "\r"
+}
+
+test "unless a file is refused, each line is read as it would be alone" {
+  kind = each(Kind.all)
+  is_first = each(false, true)
+  ending = each(Ending.all)
+  rows = kind.cells()
+  with_notes = ["note", each(Note.all).text, each(Note.all).text, each(Note.all).text]
+  lines = List.filled_by(rows.size, at => {
+    cells = rows[at].join(",")
+    if is_first { "{with_notes[at]},{cells}" } else { "{cells},{with_notes[at]}" }
+  })
+
+  header = "{lines[0]}\n"
+  together = kind.records(header + lines[1..].join(ending.text)) catch _ { return }
+  expect together.size == 3
+  expect together == lines[1..].flat_map(line => kind.records(header + line))
+}
