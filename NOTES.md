@@ -37,6 +37,7 @@
 17. With every slack blank or 1, the report and the exit code are those of the same plan without the
     column.
 18. Short of a refusal, a column that's passed over never changes a status or its details.
+19. Unless a file is refused, no line below its header is ever taken for part of another.
 
 ## Other rules that a user would notice
 - A difference that's exactly at a tolerance or a limit is allowed.
@@ -100,6 +101,8 @@
   library also refuses a run with no samples, and targets or readings that don't match the channels.
 - A file has to be UTF-8, and no two of its columns may share a name, even if they're passed over.
   Any number of headings may be blank, as one of only spaces or tabs is.
+- A carriage return by itself counts as a line break in a cell. If that cell's heading is blank, the
+  refusal gives the column's number, from 1.
 - A row with text only in a column that's passed over isn't empty, so it's refused.
 - A file needn't end with a line break, so one that's cut short in its last number is read as it
   stands.

@@ -132,6 +132,9 @@ repeats or the exit code.
   lift that holds at 100 and then at 50 can be accepted, with no mention of the other level.
 - A file that's cut short in its last number is read as it stands. So a closing zero of 0.9 that's
   cut to 0 hides a drift.
+- Below the header, a cell can't run over more than one line, even in a column that's passed over.
+  Nothing tells a long note from two ditto marks (`"`) that have swallowed a row, so the file is
+  refused. A heading may run over lines, so a stray quote there can still take rows into the header.
 - An overshoot that's shorter than the required samples goes unseen, even if it stalled the wing.
 - A run's first point has no approach unless the lead-in was recorded.
 - Slack can't tell shaking from creeping, so a stretch may take in more of the settling before it.
@@ -225,6 +228,7 @@ report.
   the nearest, on generated files. Reading channels, approaches and slacks, and refusing bad cells
   and columns, by examples.
 - That a column that's passed over changes nothing that's read, on generated files of each kind.
+- That no line below a header is taken for part of another, on files of each kind with stray quotes.
 - That an option can't be given twice, and that hundreds of measured channels don't slow the search.
 - That approaches add little time, in a long run that gusts split into many stretches.
 - That each option's file is the one that's read, and that the report shows the verdicts and the

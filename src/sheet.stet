@@ -33,11 +33,24 @@ pub fn Sheet.next(edit self) -> Bool fails Error {
   loop {
     has_row = @rows.next() catch e { fail malformed(e) }
     if not has_row { return false }
-    if @rows.row.size != @headings.size {
-      fail malformed(csv.ParseError { line: @rows.line, kind: :wrong_cell_count })
-    }
-
+    @check_row()
     if @rows.row.any(cell => not cell.is_blank()) { return true }
+  }
+}
+
+const line_breaks = ascii_set("\r\n")
+
+// Two ditto marks make one cell of all the rows between them, and nothing tells that from a long
+// note. They can spoil the count of cells too, so they're looked for first.
+fn Sheet.check_row(self) fails Error {
+  for column, cell in @rows.row.first_items(@headings.size) {
+    if cell.find_in(line_breaks) is not none {
+      fail @error(column, "can't run over more than one line; check its quotes")
+    }
+  }
+
+  if @rows.row.size != @headings.size {
+    fail malformed(csv.ParseError { line: @rows.line, kind: :wrong_cell_count })
   }
 }
 
@@ -59,7 +72,8 @@ pub fn Sheet.other_headings(self, columns: [Int?]) -> List<Text> {
 
 // A failure for one of the current row's cells.
 pub fn Sheet.error(self, column: Int, message: Str) -> Error {
-  Error { line: @rows.line, message: "{@headings[column]}: {message}" }
+  name = if @headings[column].is_empty() { "column {column + 1}" } else { @headings[column] }
+  Error { line: @rows.line, message: "{name}: {message}" }
 }
 
 pub fn Sheet.cell(self, column: Int) -> Str { @rows.row[column].trim() }

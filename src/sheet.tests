@@ -31,6 +31,25 @@ test "malformed CSV is refused, with its line" {
   }
 }
 
+test "a cell that runs over lines is refused, by its column and the line where its row begins" {
+  (row, column) = each(
+    ("\"1\n2\",,", "a"),
+    ("1,\"2\r\n3\",\"4\n5\"", "b"),
+    ("1,\"2\r3\",", "b"),
+    ("1,\"2\n\",", "b"),    // Trimming would hide this one,
+    (",\"\n\",", "b"),      // and this row is blank.
+    ("1,\"\n2,3,\"", "b"),  // These marks are in different columns, so the row is short too.
+    ("1,2,\"\n3,4,\"", "column 3"),
+  )
+  var rows = Sheet("a,b,\"\n\"\n\n{row}\n")
+  _ = rows.next() catch e {
+    expect e.text() == "line 4: {column}: can't run over more than one line; check its quotes"
+    return
+  }
+
+  panic("it wasn't refused")
+}
+
 test "any number of headings may be blank" {
   expect Sheet(" ,a, ,,,\" \",b\n").other_headings([]) == ["a", "b"]
 }
