@@ -470,6 +470,79 @@ test "only a channel's own good readings show its approach" with scenarios {
   })
 }
 
+test "a missing point names a set channel that was blind where it may have been on target"
+    with scenarios {
+  with_small_tunnel(() => {
+    write_file(
+      "channels",
+      "{channels_header}speed,set,0,80,0.3,,\nalpha,set,-20,25,0.05,,\nlift,measured,-500,500,1,0.5,2\n",
+    )
+    plan = """
+      point,configuration,speed,alpha
+      A,clean,30,4
+      B,clean,30,12
+      C,clean,45,4
+      """
+    samples = """
+      run,configuration,time,speed,alpha,lift
+      1,clean,10,30,,100
+      1,clean,11,30,-9999,100
+      1,clean,12,30,12,100
+      1,clean,13,45,,100
+      1,clean,14,45,8,100
+      """
+    stdout = """
+      Point  Configuration  Status   Details
+      A      clean          missing  never on target; blank or out of range: alpha
+      B      clean          missing  steady for only 1 of 2 samples; blank or out of range: alpha
+      C      clean          missing  never on target
+
+      0 accepted, 0 doubtful, 3 missing.
+
+      Repeat in clean:
+        A  speed 30, alpha 4   missing
+        B  speed 30, alpha 12  missing
+        C  speed 45, alpha 4   missing
+
+      """
+    expect judge_sweep(plan, samples) == CommandResult { exit_code: 1, stdout }
+  })
+}
+
+test "a point that lacks its approach names a channel that was out of range on target"
+    with scenarios {
+  with_small_tunnel(() => {
+    plan = """
+      point,configuration,alpha,approach
+      U12,clean,12,alpha rising
+      D12,clean,12,alpha falling
+      """
+    samples = """
+      run,configuration,time,alpha,lift
+      1,clean,10,8,80
+      1,clean,11,8,80
+      1,clean,12,12,600
+      1,clean,13,12,600
+      1,clean,14,16,90
+      1,clean,15,16,90
+      1,clean,16,12,70
+      1,clean,17,12,70
+      """
+    stdout = """
+      Point  Configuration  Status    Details
+      U12    clean          missing   steady, but never with alpha rising; blank or out of range: lift
+      D12    clean          accepted  run 1, 16 s to 17 s, 2 samples
+
+      1 accepted, 0 doubtful, 1 missing.
+
+      Repeat in clean:
+        U12  alpha 12 rising  missing
+
+      """
+    expect judge_sweep(plan, samples) == CommandResult { exit_code: 1, stdout }
+  })
+}
+
 test "a zero resets the approach" with scenarios {
   with_small_tunnel(() => {
     write_file("zeros", "time,configuration,lift\n0,,0\n20,,0\n60,,0\n100,,0.9\n")
