@@ -211,11 +211,27 @@ fn is_away(row: Row, point: Planned) -> Bool {
   })
 }
 
+fn Planned.uses_run_of(self, row: Row) -> Bool {
+  row.configuration == @configuration and row.name != @ignored
+}
+
+fn is_readable(row: Row, instrument: Instrument) -> Bool {
+  row.readings[Int(instrument)] is some(value) and instrument.low < value < instrument.high
+}
+
 fn is_usable(row: Row, point: Planned) -> Bool {
-  row.configuration == point.configuration
-    and row.name != point.ignored
+  point.uses_run_of(row)
     and not is_away(row, point)
-    and Instrument.all.all(it => row.readings[Int(it)] is some(value) and it.low < value < it.high)
+    and Instrument.all.all(it => is_readable(row, it))
+}
+
+// The instrument is blank or beyond its range in all of these rows, which are of one run.
+fn is_blind(rows: [Row], instrument: Instrument) -> Bool {
+  rows.all(row => {
+    row.run == rows[0].run
+      and not (row.readings[Int(instrument)] is some(value)
+        and instrument.low <= value <= instrument.high)
+  })
 }
 
 // The point's unbroken spells of usable samples.
@@ -584,6 +600,63 @@ test "a disagreement points out just the opposite approaches that the model find
     if verdict is :doubtful(:repeats_disagree(_)) {
       reason = details(campaign, campaign.plan[at], verdict)
       expect reason.cut_text("; ").1 == world.remark(point, reason)
+    }
+  }
+}
+
+// A busy campaign whose instruments drop out for a few samples at a time, through any change of
+// run or target. Most dropouts are of a set channel.
+fn World.patchy(seed: Int) -> World {
+  var world = World.busy(seed), rng = random.new(seed)
+  for _ in 0..rng.below(16) {
+    faulty = (Instrument.all[..] + [Instrument.alpha, :alpha, :speed])[rng.below(8)]
+    start = rng.below(world.rows.size + 1)
+    for at in start..min(start + 1 + rng.below(6), world.rows.size) {
+      loss = (Loss.all[..] + [Loss.blank, :below_range, :above_range])[rng.below(8)]
+      world.rows[at].readings[Int(faulty)] = loss.reading(faulty)
+    }
+  }
+
+  world
+}
+
+// Whether an instrument may be why the point has no stretch to use.
+fn World.is_suspect(self, instrument: Instrument, point: Planned) -> Bool {
+  for at, row in @rows {
+    if not point.uses_run_of(row) { continue }
+    is_on_target = point.targets().all(((set, target)) => {
+      row.readings[Int(set)] is some(value) and (value - target).abs() <= set.tolerance
+    })
+
+    if is_on_target and not is_readable(row, instrument) { return true }
+
+    place = @rows[at..].first_items(@settings.required)
+    if instrument.is_set
+        and place.size == @settings.required
+        and is_blind(place, instrument)
+        and not place.any(it => is_away(it, point)) {
+      return true
+    }
+  }
+
+  false
+}
+
+// What a missing point's reason should end with.
+fn World.suspects(self, point: Planned) -> Text? {
+  if @stretches(point).any(window => @serves(window, point)) { return none }
+  names = Instrument.all.filter(it => @is_suspect(it, point)).map(it => "{it}")
+  if names.is_empty() { none } else { "blank or out of range: {names.join(", ")}" }
+}
+
+test "a missing point names just the instruments that the model suspects" (seed: Int) {
+  world = World.patchy(seed)
+  campaign = real_campaign(world)
+  for at, point in world.plan() {
+    verdict = verdicts.judge(campaign, at)
+    if verdict is :missing(_) {
+      reason = details(campaign, campaign.plan[at], verdict)
+      expect reason.cut_text("; ").1 == world.suspects(point)
     }
   }
 }
