@@ -7,6 +7,10 @@
    neither. Zeros are also read with the wind off, where there's no buffet. So for now it doesn't: a
    drift of 0.9 against a limit of 0.5 makes a point doubtful whatever its slack, and the reason
    quotes 0.5.
+2. **Does a sample that's off target break a blind spell, when a reason names channels?** The ticket
+   counts "only samples in which no set channel read off target". For now it does, so the samples
+   that count have to be in a row. With 2 required and alpha blank throughout, speeds of `30, 45, 30`
+   don't name alpha for a point at 30. No status depends on this.
 
 ## Rules that must always hold
 1. A point is never accepted without an unbroken stretch of at least the required number of
@@ -89,6 +93,8 @@
   A zero at an end of the range other than 0 is reported as out of range.
 - If a stretch has only one sample, a zero at that sample's time counts as the one before it.
 - A channel with no drift limit has no zero subtracted when repeats are compared.
+- A reading at the very end of the range never makes a channel blind. But in a sample on target, it's
+  named as out of range.
 - A point that's doubtful for its zeros shows the fault of its latest invalid stretch.
 - Names are matched exactly, apart from spaces around them. A channel can't be named `point`,
   `configuration`, `ignore_runs`, `approach`, `slack`, `run` or `time`.

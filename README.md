@@ -64,6 +64,16 @@ zeros, differ by no more than each repeat limit.
 If the plan lists a condition again, the second listing needs two separate visits, the third needs
 three, and so on. [NOTES.md](NOTES.md) has the finer rules.
 
+A set channel is **blind** where it's blank or beyond its range, in any mix, for
+`--required-samples` samples in a row in one run.
+
+So that a rerun doesn't fail in the same way, the reasons `never on target`, `steady for only …` and
+`steady, but never with …` end with any bad instruments: `; blank or out of range: alpha, lift`. From
+the runs that the point uses, and in the channels' order, they name:
+- each channel that was blank or out of range in a sample on target;
+- each set channel that was blind, counting only samples in which no set channel read off target. A
+  reading that's blank or beyond its range isn't off target.
+
 ## Approaches
 Near the stall, a wing gives one lift on the way up and another on the way down. To measure both,
 plan a point for each:
@@ -239,6 +249,7 @@ report.
   of blanks and 1s leaves the report and the exit code as they were, by examples.
 - That a disagreement's details point out opposite approaches, against the slow model, and that they
   name the first such channel, by examples.
+- Which instruments a missing point's reason names, against the slow model.
 - Which of the plan's columns are unused, and the order and wording of the warnings. On generated
   files, the command gives the report and the exit code that it would without the unused names, plus
   a slow model's warnings.

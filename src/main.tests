@@ -455,9 +455,9 @@ test "only a channel's own good readings show its approach" with scenarios {
     stdout = """
       Point  Configuration  Status    Details
       A1     clean          accepted  run 1, 17 s to 18 s, 2 samples
-      A2     clean          missing   steady, but never with alpha rising
+      A2     clean          missing   steady, but never with alpha rising; blank or out of range: alpha
       S1     clean          accepted  run 1, 17 s to 18 s, 2 samples
-      S2     clean          missing   steady, but never with speed falling
+      S2     clean          missing   steady, but never with speed falling; blank or out of range: alpha
 
       2 accepted, 0 doubtful, 2 missing.
 

@@ -4,7 +4,7 @@ part proofs/planned_repeats
 
 import ./campaign { Campaign }
 import ./inputs { Channel, Point, Sample }
-import ./stretches { Stretch, are_in_order, is_on_target, is_steady }
+import ./stretches { Stretch, are_in_order, is_on_target, is_steady, position }
 
 // Which listing of its condition a point is, counting from 1.
 pub spec fn listing(plan: [Point], at: Int) -> Int {
@@ -135,15 +135,12 @@ fn left_between(campaign: Campaign, point: Point, earlier: Stretch, later: Stret
   false
 }
 
-// A blank reading doesn't show that the tunnel was anywhere else, and nor does one beyond the
-// range, such as a logger's -9999. One at the very end does, as a speed of 0 is with the wind off.
 fn is_away(sample: Sample, point: Point, channels: [Channel]) -> Bool {
   claim result == is_off_target(sample, point, channels)
 
   for at, channel in channels {
     target = point.targets[at] else continue
-    reading = sample.readings[at] else continue
-    if reading < channel.low or reading > channel.high { continue }
+    reading = position(sample, channels, at) else continue
     if not is_on_target(reading, target, channel) { return true }
   }
 

@@ -152,16 +152,20 @@ fn opposite_approaches(campaign: Campaign, point: Point, found: Disagreement) ->
 fn shortfall(campaign: Campaign, reason: Shortfall) -> Text {
   match reason {
     :not_run => "no run to use in this configuration"
-    :never_on_target => "never on target"
-    :too_short(longest, unreadable) => {
-      length = "steady for only {longest} of {campaign.criteria.required_samples} samples"
-      names = unreadable.map(at => campaign.channels[at].name).join(", ")
-      if unreadable.is_empty() { length } else { "{length}; blank or out of range: {names}" }
-    }
-    :never_approached(approach) =>
+    :never_on_target(unreadable) => "never on target" + bad_instruments(campaign, unreadable)
+    :too_short(longest, unreadable) =>
+      "steady for only {longest} of {campaign.criteria.required_samples} samples"
+        + bad_instruments(campaign, unreadable)
+    :never_approached(approach, unreadable) =>
       "steady, but never with {campaign.channels[approach.channel].name} {approach.direction}"
+        + bad_instruments(campaign, unreadable)
     :not_repeated(visits, needed) => "a planned repeat, with {visits} of {needed} visits made"
   }
+}
+
+fn bad_instruments(campaign: Campaign, unreadable: [Size]) -> Text {
+  if unreadable.is_empty() { return "" }
+  "; blank or out of range: {unreadable.map(at => campaign.channels[at].name).join(", ")}"
 }
 
 fn amount(quantity: Quantity) -> Text { quantity.text().without_trailing_zeros() }

@@ -126,6 +126,34 @@ test "a sample whose set channel is blank isn't on target" {
   expect details_of([run("1", [Sample { time: 10, readings: [30, none, 5] }])]) == "never on target"
 }
 
+// Samples a second apart at these speeds, with the angle blank.
+fn without_angle(start: Int, speeds: [Reading?]) -> List<Sample> {
+  List.filled_by(speeds.size, at => Sample {
+    time: Time(start + at),
+    readings: [speeds[at], none, 5],
+  })
+}
+
+fn details_at_speeds(speeds: [Reading?]) -> Text {
+  details_of([run("1", without_angle(10, speeds))])
+}
+
+test details_at_speeds {
+  [30, 30, 30]         => "never on target; blank or out of range: alpha"
+  [30, none, 81]       => "never on target; blank or out of range: alpha"
+  [none, -9999, 81]    => "never on target; blank or out of range: speed, alpha"
+  [30, 30]             => "never on target"
+  [30, 30, 80]         => "never on target"
+  [30, 30, 45, 30, 30] => "never on target"
+}
+
+test "a channel is blind within one run, across any gap or zero" {
+  (early, late) = (without_angle(10, [30, 30]), without_angle(20, [30]))
+  expect details_of([run("1", early), run("2", late)]) == "never on target"
+  expect details_of([run("1", early + late)], [zero(15, 0)])
+    == "never on target; blank or out of range: alpha"
+}
+
 // The details of a point whose runs each hold one lift and one drag, between these zeros of them.
 fn details_with_drag(
   loads: [(Reading?, Reading?)],

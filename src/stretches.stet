@@ -272,6 +272,13 @@ pub fn is_in_range(reading: Reading, channel: Channel) -> Bool {
   channel.low < reading < channel.high
 }
 
+// Where a set channel was. A blank reading doesn't show that, and nor does one beyond the range,
+// such as a logger's -9999. One at the very end does, as a speed of 0 is with the wind off.
+pub fn position(sample: Sample, channels: [Channel], at: Size) -> Reading? {
+  reading = try sample.readings[at]
+  if channels[at].low <= reading <= channels[at].high { reading } else { none }
+}
+
 pub fn is_on_target(reading: Reading, target: Reading, channel: Channel) -> Bool {
   (reading - target).abs() <= channel.tolerance
 }

@@ -162,12 +162,12 @@ pub fn judge(campaign: Campaign, at: Size) -> Verdict {
   // A point is missing just when it has no stretch, or none with its approach, or it's a planned
   // repeat that's still to come.
   claim (result is :missing(shortfall)
-      and shortfall is :not_run | :never_on_target | :too_short(_, _))
+      and shortfall is :not_run | :never_on_target(_) | :too_short(_, _))
     == not any stretch: Stretch { qualifies(campaign, planned, stretch) }
-  claim (result is :missing(:never_approached(_)))
+  claim (result is :missing(:never_approached(_, _)))
     == ((any stretch: Stretch { qualifies(campaign, planned, stretch) })
       and not any stretch: Stretch { counts(campaign, planned, stretch) })
-  claim if result is :missing(:never_approached(approach)) { planned.approach == approach }
+  claim if result is :missing(:never_approached(approach, _)) { planned.approach == approach }
   claim if result is :missing(:not_repeated(_, _)) {
     any earlier in campaign.plan[..at] {
       earlier.configuration == planned.configuration
@@ -184,7 +184,7 @@ pub fn judge(campaign: Campaign, at: Size) -> Verdict {
   used = approaches.keep_approached(campaign, point, long_enough)
   prove every stretch: Stretch { used.has(stretch) == counts(campaign, point, stretch) }
   if used.is_empty() and point.approach is some(approach) {
-    return :missing(:never_approached(approach))
+    return :missing(:never_approached(approach, shortfalls.survey(campaign, point).unreadable))
   }
 
   // Only an approach could have left the point with none of its stretches.

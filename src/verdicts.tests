@@ -28,7 +28,7 @@ test "samples from two configurations don't add up" {
 test "a missing point says what went wrong" {
   expect verdict_of([]) == :missing(:not_run)
   expect verdict_of([run("1", dwell(10, 2, [5, 5, 5]), "flaps")]) == :missing(:not_run)
-  expect verdict_of([run("1", dwell(10, 3, [5, 5, 5]))]) == :missing(:never_on_target)
+  expect verdict_of([run("1", dwell(10, 3, [5, 5, 5]))]) == :missing(:never_on_target([]))
   expect verdict_of([run("1", dwell(10, 2, [500, 500, 500]))]) == :missing(:too_short(0, [2]))
   expect verdict_of([run("1", dwell(10, 2, [5, 5, none, 5]))]) == :missing(:too_short(2, [2]))
 }
@@ -113,7 +113,7 @@ fn rising_verdict(take runs: List<Run>, take given: List<Zero> = good_zeros) -> 
 test "a stretch from the other side, or from none, can't make a point accepted or doubtful" {
   other = each(coming_from(4, 10, 50), run("1", dwell(10, 2, [50, 50, 50])))
   expect rising_verdict([other], each<List<Zero>>(good_zeros, []))
-    == :missing(:never_approached(Approach { channel: 1, direction: :rising }))
+    == :missing(:never_approached(Approach { channel: 1, direction: :rising }, []))
   expect rising_verdict([other, coming_from(0, 20, 5)])
     == :accepted([Measurement { stretch: Stretch { run: 1, start: 3, end: 6 }, zero_before: 0 }])
 }
@@ -138,7 +138,7 @@ test "an approach lasts through a gust, but not through a zero" {
 
 test "a spell with a zero in it has the approach of its longest stretch" {
   runs: List<Run> = [coming_from(0, 10, 5), run("10", dwell(16, 2, [9, 9, 9, 9]))]
-  expect rising_verdict(runs, good_zeros + [zero(15.5, 0)]) is :missing(:never_approached(_))
+  expect rising_verdict(runs, good_zeros + [zero(15.5, 0)]) is :missing(:never_approached(_, _))
 }
 
 test "no slack saves a point between zeros that drifted" {
