@@ -454,19 +454,115 @@ test "only a channel's own good readings show its approach" with scenarios {
       """
     stdout = """
       Point  Configuration  Status    Details
-      A1     clean          accepted  run 1, 17 s to 18 s, 2 samples
+      A1     clean          missing   steady, but never with alpha falling; blank or out of range: alpha
       A2     clean          missing   steady, but never with alpha rising; blank or out of range: alpha
       S1     clean          accepted  run 1, 17 s to 18 s, 2 samples
       S2     clean          missing   steady, but never with speed falling; blank or out of range: alpha
 
-      2 accepted, 0 doubtful, 2 missing.
+      1 accepted, 0 doubtful, 3 missing.
 
       Repeat in clean:
+        A1  speed 30, alpha 12 falling  missing
         A2  speed 30, alpha 12 rising   missing
         S2  speed 30 falling, alpha 12  missing
 
       """
     expect judge_sweep(plan, samples) == CommandResult { exit_code: 1, stdout }
+  })
+}
+
+const both_ways = """
+  point,configuration,alpha,approach
+  U12,clean,12,alpha rising
+  D12,clean,12,alpha falling
+  """
+
+test "a point that came down from beyond the range isn't accepted as rising" with scenarios {
+  with_small_tunnel(() => {
+    samples = """
+      run,configuration,time,alpha,lift
+      1,clean,10,8,100
+      1,clean,11,8,100
+      1,clean,12,26,100
+      1,clean,13,26,100
+      1,clean,14,12,100
+      1,clean,15,12,100
+      """
+    stdout = """
+      Point  Configuration  Status    Details
+      U12    clean          missing   steady, but never with alpha rising; blank or out of range: alpha
+      D12    clean          missing   steady, but never with alpha falling; blank or out of range: alpha
+      P12    clean          accepted  run 1, 14 s to 15 s, 2 samples
+
+      1 accepted, 0 doubtful, 2 missing.
+
+      Repeat in clean:
+        U12  alpha 12 rising   missing
+        D12  alpha 12 falling  missing
+
+      """
+    expect judge_sweep("{both_ways}\nP12,clean,12,", samples)
+      == CommandResult { exit_code: 1, stdout }
+  })
+}
+
+test "a short dropout changes no approach, and a lead-in after a long one counts" with scenarios {
+  with_small_tunnel(() => {
+    samples = """
+      run,configuration,time,alpha,lift
+      1,clean,10,8,80
+      1,clean,11,8,80
+      1,clean,12,,90
+      1,clean,13,12,100
+      1,clean,14,12,100
+      1,clean,15,,90
+      1,clean,16,-9999,90
+      1,clean,17,16,90
+      1,clean,18,16,90
+      1,clean,19,12,70
+      1,clean,20,12,70
+      """
+    stdout = """
+      Point  Configuration  Status    Details
+      U12    clean          accepted  run 1, 13 s to 14 s, 2 samples
+      D12    clean          accepted  run 1, 19 s to 20 s, 2 samples
+
+      2 accepted, 0 doubtful, 0 missing.
+
+      Nothing to repeat.
+
+      """
+    expect judge_sweep(both_ways, samples) == CommandResult { exit_code: 0, stdout }
+  })
+}
+
+test "a disagreement gives no approach to a stretch whose channel was blind" with scenarios {
+  with_small_tunnel(() => {
+    samples = """
+      run,configuration,time,alpha,lift
+      1,clean,10,16,90
+      1,clean,11,16,90
+      1,clean,12,12,70
+      1,clean,13,12,70
+      1,clean,14,8,80
+      1,clean,15,8,80
+      1,clean,16,,90
+      1,clean,17,,90
+      1,clean,18,12,100
+      1,clean,19,12,100
+      """
+    stdout = """
+      Point  Configuration  Status    Details
+      P      clean          doubtful  lift is 30 higher (limit 2) in run 1, 18 s to 19 s, than in run 1, 12 s to 13 s
+
+      0 accepted, 1 doubtful, 0 missing.
+
+      Repeat in clean:
+        P  alpha 12  doubtful
+
+      """
+    expect judge_sweep("point,configuration,alpha\nP,clean,12", samples)
+      == CommandResult { exit_code: 1, stdout }
   })
 }
 
@@ -512,11 +608,6 @@ test "a missing point names a set channel that was blind where it may have been 
 test "a point that lacks its approach names a channel that was out of range on target"
     with scenarios {
   with_small_tunnel(() => {
-    plan = """
-      point,configuration,alpha,approach
-      U12,clean,12,alpha rising
-      D12,clean,12,alpha falling
-      """
     samples = """
       run,configuration,time,alpha,lift
       1,clean,10,8,80
@@ -539,7 +630,7 @@ test "a point that lacks its approach names a channel that was out of range on t
         U12  alpha 12 rising  missing
 
       """
-    expect judge_sweep(plan, samples) == CommandResult { exit_code: 1, stdout }
+    expect judge_sweep(both_ways, samples) == CommandResult { exit_code: 1, stdout }
   })
 }
 
