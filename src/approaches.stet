@@ -27,7 +27,8 @@ pub proof fn none_serves_both_ways(
   claim not (serves(campaign, up, stretch) and serves(campaign, down, stretch))
 }
 
-// The latest lead-in before the stretch was from this side, and no zero was read since it began.
+// The latest lead-in before the stretch was from this side. Since it began, no zero was read, and
+// the channel was never blind.
 spec fn was_reached(
   campaign: Campaign,
   point: Point,
@@ -38,6 +39,7 @@ spec fn was_reached(
   any start: Size {
     is_lead_in(campaign, point, channel, stretch, start, direction)
       and has_no_lead_in(campaign, point, channel, stretch, start + 1)
+      and is_never_blind(campaign, channel, stretch, start + 1)
       and is_in_flow(campaign, stretch, start)
   }
 }
@@ -99,6 +101,28 @@ spec fn is_on_side(
     and match direction {
       :rising => reading < target - channel.tolerance
       :falling => reading > target + channel.tolerance
+    }
+}
+
+// The channel was blank or beyond its range for the required number of samples in a row, earlier in
+// a stretch's run. It may have gone anywhere.
+spec fn is_blind(campaign: Campaign, channel: Size, stretch: Stretch, start: Size) -> Bool {
+  run = campaign.runs.get(stretch.run) else return false
+  end = start + campaign.criteria.required_samples
+  end <= stretch.start < run.samples.size
+    and every at in start..end { is_unseen(run.samples[at], campaign.channels, channel) }
+}
+
+spec fn is_never_blind(campaign: Campaign, channel: Size, stretch: Stretch, earliest: Int) -> Bool {
+  every start: Size {
+    if start >= earliest { not is_blind(campaign, channel, stretch, start) }
+  }
+}
+
+spec fn is_unseen(sample: Sample, channels: [Channel], at: Size) -> Bool {
+  channels.get(at) is some(channel)
+    and if sample.readings.get(at) is some(some(reading)) {
+      reading < channel.low or reading > channel.high
     }
 }
 

@@ -281,14 +281,15 @@ fn World.stretches(self, point: Planned) -> List<Window> {
 // How an instrument reached its target before a window.
 fn World.way(self, window: Window, instrument: Instrument, target: Int) -> Way? {
   first = @rows[window.start]
-  values = @rows[..window.start]
-    .filter(
-      row => row.run == first.run and not @zeros.any(zero => row.time < zero.time <= first.time)
-    )
-    .map(row => row.readings[Int(instrument)])
+  rows = @rows[..window.start].filter(
+    row => row.run == first.run and not @zeros.any(zero => row.time < zero.time <= first.time)
+  )
+  values = rows.map(row => row.readings[Int(instrument)])
 
   var latest: Way? = none
   for end in @settings.required..=values.size {
+    if is_blind(rows[end - @settings.required..end], instrument) { latest = none }
+
     place = values[end - @settings.required..end]
     if place.all(
       it => it is some(value) and instrument.low <= value < target - instrument.tolerance
@@ -593,7 +594,7 @@ fn World.remark(self, point: Planned, reason: Str) -> Text? {
 }
 
 test "a disagreement points out just the opposite approaches that the model finds" (seed: Int) {
-  world = World.busy(seed)
+  world = if each(false, true) { World.patchy(seed) } else { World.busy(seed) }
   campaign = real_campaign(world)
   for at, point in world.plan() {
     verdict = verdicts.judge(campaign, at)
@@ -618,6 +619,10 @@ fn World.patchy(seed: Int) -> World {
   }
 
   world
+}
+
+test "every verdict of a campaign with dropouts matches the model's" (seed: Int) {
+  expect_same_verdicts(World.patchy(seed))
 }
 
 // Whether an instrument may be why the point has no stretch to use.
