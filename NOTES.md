@@ -42,6 +42,7 @@
     column.
 18. Short of a refusal, a column that's passed over never changes a status or its details.
 19. Unless a file is refused, no line below its header is ever taken for part of another.
+20. A point is never accepted on an approach that was last seen before its channel went blind.
 
 ## Other rules that a user would notice
 - A difference that's exactly at a tolerance or a limit is allowed.
@@ -84,6 +85,7 @@
   and the longest stretch starts after it, a shorter one from before the zero doesn't stand in.
 - Two visits with one approach needn't each have a lead-in. If alpha rises to its target and stays
   there while the speed leaves and returns, with no zero, that's two rising visits.
+- A gap in time or a zero doesn't break the row of samples that makes a channel blind.
 - Any zero cuts the look back short, even one that's blank or has drifted.
 - Bad zeros invalidate only what was measured beside them, so a rerun between good ones rescues the
   point. The invalid stretch isn't compared with it.

@@ -90,6 +90,7 @@ channel was rising, and if above, falling. So a brief overshoot or a gust change
   at the very end of the range counts. A gap in time doesn't matter.
 - Only the stretch's own run counts. Stopping the wind resets the flow, so samples are left out if
   they're timed before the latest zero, of any configuration, that's at or before the stretch's start.
+- A channel that's blind may have gone anywhere, so nothing before that counts on that channel.
 - If there's no such place, the stretch serves neither direction.
 
 A point with an approach is judged as above, on just the stretches that had it. If it has only
@@ -207,8 +208,9 @@ stretch alone. They don't rule out the cases under "Limits".
 - No point is accepted on a zero that was read at an end of its range other than 0, on a channel
   with a drift limit.
 - A point with an approach is accepted only on stretches that had it, as "Approaches" defines it.
-  That can't see a move beyond the instrument's range, or one in a file that was left out. No
-  stretch serves as both rising and falling on one channel, at the same targets.
+  So the channel was never blind between its lead-in and the stretch. That can't see a move during
+  a shorter dropout, or one in a file that was left out. No stretch serves as both rising and
+  falling on one channel, at the same targets.
 - One point's slack never changes another's status, or which stretches it's accepted on.
 - When repeats disagree, the verdict has the repeat limit that the point was judged by.
 - A point that has a steady stretch is never missing, unless it's a later listing of a condition, or

@@ -4,7 +4,7 @@ part proofs/approaches
 
 import ./campaign { Campaign }
 import ./inputs { Approach, Channel, Direction, Point, Sample }
-import ./stretches { Stretch, are_in_order, is_on_target, is_steady }
+import ./stretches { Stretch, are_in_order, is_on_target, is_steady, position }
 
 // The stretch had the point's approach, if the point has one. This shares no code with the search.
 pub spec fn serves(campaign: Campaign, point: Point, stretch: Stretch) -> Bool {
@@ -161,9 +161,9 @@ pub fn keep_approached(campaign: Campaign, point: Point, found: [Stretch]) -> Li
         direction_lasts(campaign, point, approach.channel, found[at - 1], stretch)
       }
 
-      direction = since else direction
+      if since is some(clue) { direction = clue.direction }
     } else {
-      direction = look_back(campaign, point, approach.channel, stretch, earliest)
+      direction = look_back(campaign, point, approach.channel, stretch, earliest)?.direction
     }
 
     // Either way, it's what looking back over the whole run would find.
@@ -206,7 +206,7 @@ pub fn find_opposite(
 fn direction_of(campaign: Campaign, point: Point, channel: Size, stretch: Stretch) -> Direction? {
   claim is_direction(campaign, point, channel, stretch, result)
 
-  look_back(campaign, point, channel, stretch, start_of_flow(campaign, stretch))
+  look_back(campaign, point, channel, stretch, start_of_flow(campaign, stretch))?.direction
 }
 
 // Stopping the wind resets the flow. Returns the first sample of the stretch's run that isn't timed
@@ -223,9 +223,23 @@ fn start_of_flow(campaign: Campaign, stretch: Stretch) -> Size {
   samples.partition_point(sample => sample.time < campaign.zeros[next - 1].time)
 }
 
-// Returns the direction of the latest lead-in between `earliest` and the stretch.
+// What a sample says of a channel that isn't seen to be on target, and the approach that follows
+// from the required number of such samples in a row.
+table Clue | direction: Direction? {
+  below    | :rising
+  above    | :falling
+  unseen   | none
+}
+
+spec fn is_clue(sample: Sample, point: Point, channels: [Channel], at: Size, found: Clue?) -> Bool {
+  (found == :below) == is_on_side(sample, point, channels, at, :rising)
+    and (found == :above) == is_on_side(sample, point, channels, at, :falling)
+    and (found == :unseen) == is_unseen(sample, channels, at)
+}
+
+// Returns the clue of the latest lead-in or blind spell between `earliest` and the stretch.
 //
-// Each place is tried from its far end, since no lead-in can reach past the sample that spoils it.
+// Each place is tried from its far end, since neither can reach past the sample that spoils it.
 // So a channel that stays on target is passed over in strides of the required number.
 fn look_back(
   campaign: Campaign,
@@ -233,16 +247,22 @@ fn look_back(
   channel: Size,
   stretch: Stretch,
   earliest: Size,
-) -> Direction? {
+) -> Clue? {
   require stretch.end <= campaign.runs[stretch.run].samples.size
-  claim if result is some(direction) {
+  claim if result is some(clue) {
     any start: Size {
       start >= earliest
-        and is_lead_in(campaign, point, channel, stretch, start, direction)
         and has_no_lead_in(campaign, point, channel, stretch, start + 1)
+        and is_never_blind(campaign, channel, stretch, start + 1)
+        and if clue.direction is some(direction) {
+          is_lead_in(campaign, point, channel, stretch, start, direction)
+        } else {
+          is_blind(campaign, channel, stretch, start)
+        }
     }
   } else {
     has_no_lead_in(campaign, point, channel, stretch, earliest)
+      and is_never_blind(campaign, channel, stretch, earliest)
   }
 
   samples = campaign.runs[stretch.run].samples
@@ -251,34 +271,36 @@ fn look_back(
   while end - earliest >= required {
     invariant end <= stretch.start
       and has_no_lead_in(campaign, point, channel, stretch, end - required + 1)
+      and is_never_blind(campaign, channel, stretch, end - required + 1)
 
     start = end - required
-    direction = way_to_target(samples[start], point, campaign.channels, channel)
+    clue = clue_in(samples[start], point, campaign.channels, channel)
     var at = start
-    while direction is not none
+    while clue is not none
         and at < end
-        and way_to_target(samples[at], point, campaign.channels, channel) == direction {
+        and clue_in(samples[at], point, campaign.channels, channel) == clue {
+      invariant start <= at <= end and (at == start or clue is not none)
+      invariant every done in start..at {
+        is_clue(samples[done], point, campaign.channels, channel, clue)
+      }
+
       at += 1
     }
 
-    if at == end { return direction }
+    if at == end { return clue }
     end = at
   }
 
   none
 }
 
-// Which way a channel would have to go from this sample. A reading that's on target, blank or
-// beyond the range is on neither side.
-fn way_to_target(sample: Sample, point: Point, channels: [Channel], at: Size) -> Direction? {
-  claim every direction: Direction {
-    (result == direction) == is_on_side(sample, point, channels, at, direction)
-  }
+// A reading that's on target gives none.
+fn clue_in(sample: Sample, point: Point, channels: [Channel], at: Size) -> Clue? {
+  claim is_clue(sample, point, channels, at, result)
 
   channel = channels[at]
+  reading = position(sample, channels, at) else return :unseen
   target = try point.targets[at]
-  reading = try sample.readings[at]
-  if reading < channel.low or reading > channel.high { return none }
   if is_on_target(reading, target, channel) { return none }
-  if reading < target { :rising } else { :falling }
+  if reading < target { :below } else { :above }
 }

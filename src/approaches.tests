@@ -38,6 +38,17 @@ test "a reading that's on target, blank or beyond the range breaks the row" {
   expect after_angles([neither, neither, neither]) is none
 }
 
+test "nothing counts from before the channel was blind, in any mix of ways" {
+  lost = List.filled_by(3, _ => each<Reading?>(none, -20.000000001, 20.000000001))
+  expect after_angles([0, 0, 0] + lost) is none
+  expect after_angles([0, 0, 0] + lost + [0, 0]) is none
+  expect after_angles([0, 0, 0] + lost + [4, 4, 4]) == :falling
+}
+
+test "shorter dropouts don't add up, and a reading at the very end of the range isn't one" {
+  expect after_angles([0, 0, 0, none, none, each<Reading?>(2, 4, 20, -20), none, none]) == :rising
+}
+
 test "a reading just off target counts, and so does one at the very end of the range" {
   expect after_angles([-20, -20, 1.949999999]) == :rising
   expect after_angles([20, 20, 2.050000001]) == :falling
