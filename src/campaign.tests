@@ -38,6 +38,18 @@ test "channels that make no sense are refused" {
   expect with_channels([Channel { ..channels[0], high: 0 }]) fails :empty_range("speed")
 }
 
+test "a channel that's built by hand can't have a reserved name" {
+  name = each("slack", "point", "configuration", "ignore_runs", "approach", "run", "time")
+  var given = copy channels
+  given[each(0, 2)].name = name
+  _ = with_channels(given) catch problem {
+    expect problem.text() == "a channel can't be named {name}, which is the name of another column"
+    return
+  }
+
+  panic("it wasn't refused")
+}
+
 test "a plan that makes no sense is refused" {
   expect campaign_of([], [], []) fails :empty_plan
   expect campaign_of([point("P", 0), point("P", 2)], [], []) fails :duplicate_point("P")
