@@ -9,10 +9,17 @@ pub type Campaign {
   pub readonly runs: List<Run>,
   pub readonly zeros: List<Zero>,
 }
+  claim every channel in @channels { has_its_own_column(channel) }
   claim is_timeline(@runs)
   claim every later in 0..@zeros.size {
     every earlier in 0..later { @zeros[earlier].time < @zeros[later].time }
   }
+
+// No file has a column of the channel's name that means something else.
+spec fn has_its_own_column(channel: Channel) -> Bool {
+  channel.name is not "point" | "configuration" | "ignore_runs" | "approach" | "slack" | "run"
+    | "time"
+}
 
 // Time rises through each run and from one run to the next, so no sample is there twice, and
 // neighbors in a run had no sample between them. No run is left in pieces, to cut a stretch short.
@@ -60,7 +67,7 @@ pub spec fn fit_together(channels: [Channel], plan: [Point], runs: [Run], zeros:
 
 spec fn are_sound_channels(channels: [Channel]) -> Bool {
   (any channel in channels { channel.role == :set })
-    and (every channel in channels { channel.low < channel.high })
+    and (every channel in channels { has_its_own_column(channel) and channel.low < channel.high })
     and every j in 0..channels.size {
       every i in 0..j { channels[i].name != channels[j].name }
     }
