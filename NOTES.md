@@ -99,7 +99,7 @@
   named as out of range.
 - A point that's doubtful for its zeros shows the fault of its latest invalid stretch.
 - Names are matched exactly, apart from spaces around them. A channel can't be named `point`,
-  `configuration`, `ignore_runs`, `approach`, `slack`, `run` or `time`.
+  `configuration`, `ignore_runs`, `approach`, `slack`, `run` or `time`, even one that's built by hand.
 - An approach has exactly one space before `rising` or `falling`, which are in lower case. The
   channel's name may have spaces of its own.
 - Runs, files and zeros may come in any order, but a run's times have to rise. Neighboring pieces

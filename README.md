@@ -179,7 +179,8 @@ pub fn configurations_to_refit(instruments: Str, plan: Str, samples: Str, zeros:
 To give a `Point` an approach, set `approach: Approach { channel: 1, direction: :rising }`, where the
 channel is given by its position, from 0. `Campaign.new` refuses one on a channel that isn't set.
 To give it a slack, set `slack: 3`. For a number that may not be from 1 to 100, `inputs.Slack.of`
-returns none if it isn't.
+returns none if it isn't. `Campaign.new` also refuses a channel that has one of the seven
+`inputs.reserved_names`, such as `slack`, and says which.
 
 All the samples are held in memory, and the time grows with a configuration's samples times its
 points. Three million samples of eight channels, against 1,000 points in one configuration, took
@@ -187,8 +188,8 @@ points. Three million samples of eight channels, against 1,000 points in one con
 
 ## What's proved, and what's tested
 **Proved of `Campaign.new`:**
-- It refuses its inputs just when they don't fit together, as with runs that overlap in time, or an
-  approach on a channel that isn't set.
+- It refuses its inputs just when they don't fit together, as with runs that overlap in time, a
+  channel with a reserved name, or an approach on a channel that isn't set.
 - The campaign has the criteria, channels, plan and zeros that it was given, with none lost, changed
   or added.
 - It has each sample once, in order of time, under the run name and configuration that it came with.

@@ -1,5 +1,5 @@
 // A campaign is all the inputs together, once they're known to fit each other.
-import ./inputs { Channel, Criteria, Plan, Point, Run, Sample, Time, Zero, seconds }
+import ./inputs { Channel, Criteria, Plan, Point, Run, Sample, Time, Zero, reserved_names, seconds }
 
 pub type Campaign {
   pub readonly criteria: Criteria,
@@ -114,6 +114,7 @@ spec fn are_sound_zeros(zeros: [Zero], channels: [Channel]) -> Bool {
 pub type Problem =
   | no_set_channel
   | duplicate_channel(channel: Text)
+  | reserved_name(channel: Text)
   | empty_range(channel: Text)
   | empty_plan
   | duplicate_point(point: Text)
@@ -130,6 +131,8 @@ Problem is Shown {
     match self {
       :no_set_channel => "no channel has the role set, so nothing tells one point from another"
       :duplicate_channel(channel) => "two channels are named {channel}"
+      :reserved_name(channel) =>
+        "a channel can't be named {channel}, which is the name of another column"
       :empty_range(channel) => "channel {channel}: low has to be below high"
       :empty_plan => "the plan has no points"
       :duplicate_point(point) => "two points are named {point}"
@@ -192,6 +195,7 @@ fn check_channels(channels: [Channel]) fails Problem {
   var names = Set<Text>()
   for channel in channels {
     if not names.add(channel.name) { fail :duplicate_channel(channel.name) }
+    if reserved_names.has(channel.name) { fail :reserved_name(channel.name) }
     if channel.low >= channel.high { fail :empty_range(channel.name) }
   }
 }

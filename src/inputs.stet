@@ -37,6 +37,11 @@ pub data Channel {
   repeat_limit: Limit? = none,  // With none, repeats aren't compared on this channel.
 }
 
+// The files have a column for each channel beside these, so no channel can have one of these names.
+pub const reserved_names = [
+  "point", "configuration", "ignore_runs", "approach", "slack", "run", "time",
+]
+
 // Which way a set channel moved to reach its target.
 pub type Direction = rising | falling
 

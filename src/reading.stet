@@ -1,11 +1,9 @@
 // Reads each kind of input from CSV. Columns are found by name, and any others are passed over.
 import ./inputs {
   Approach, Channel, Direction, Limit, Plan, Point, Reading, Role, Run, Sample, Slack, Zero,
+  reserved_names,
 }
 import ./sheet { Sheet }
-
-// The other files have a column for each channel beside these.
-const reserved_names = ["point", "configuration", "ignore_runs", "approach", "slack", "run", "time"]
 
 pub fn read_channels(text: Str) -> List<Channel> fails sheet.Error {
   var rows = Sheet(text)
