@@ -1,13 +1,7 @@
 # Notes
 
 ## Open questions
-1. **Should slack multiply the drift limit too?** The ticket on slack multiplies a measured
-   channel's "tolerances and limits", which could include `drift_limit`. But SPEC.md says that
-   excess drift invalidates *all* points between those zeros, as does rule 2, and the ticket names
-   neither. Zeros are also read with the wind off, where there's no buffet. So for now it doesn't: a
-   drift of 0.9 against a limit of 0.5 makes a point doubtful whatever its slack, and the reason
-   quotes 0.5.
-2. **Does a sample that's off target break a blind spell, when a reason names channels?** The ticket
+1. **Does a sample that's off target break a blind spell, when a reason names channels?** The ticket
    counts "only samples in which no set channel read off target". For now it does, so the samples
    that count have to be in a row. With 2 required and alpha blank throughout, speeds of `30, 45, 30`
    don't name alpha for a point at 30. No status depends on this.
@@ -15,7 +9,7 @@
 ## Rules that must always hold
 1. A point is never accepted without an unbroken stretch of at least the required number of
    samples, with every channel in tolerance together. Here and below, a measured channel's tolerance
-   and repeat limit are multiplied by the point's slack.
+   and repeat limit are multiplied by the point's slack. A drift limit never is.
 2. Nothing measured between two zeros that drifted too far is accepted, whatever its slack, and nor
    is anything that lacks a zero before or after it.
 3. Samples from different configurations are never combined.
