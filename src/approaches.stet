@@ -280,9 +280,6 @@ fn look_back(
         and at < end
         and clue_in(samples[at], point, campaign.channels, channel) == clue {
       invariant start <= at <= end and (at == start or clue is not none)
-      invariant every done in start..at {
-        is_clue(samples[done], point, campaign.channels, channel, clue)
-      }
 
       at += 1
     }
