@@ -89,11 +89,11 @@
   A zero at an end of the range other than 0 is reported as out of range.
 - If a stretch has only one sample, a zero at that sample's time counts as the one before it.
 - A channel with no drift limit has no zero subtracted when repeats are compared.
-- A reading at the very end of the range never makes a channel blind. But in a sample on target, it's
-  named as out of range.
+- A reading at the very end of the range never makes a channel blind. But in a sample on target,
+  it's named as out of range.
 - A point that's doubtful for its zeros shows the fault of its latest invalid stretch.
 - Names are matched exactly, apart from spaces around them. A channel can't be named `point`,
-  `configuration`, `ignore_runs`, `approach`, `slack`, `run` or `time`, even one that's built by hand.
+  `configuration`, `ignore_runs`, `approach`, `slack`, `run` or `time`, even if it's built by hand.
 - An approach has exactly one space before `rising` or `falling`, which are in lower case. The
   channel's name may have spaces of its own.
 - Runs, files and zeros may come in any order, but a run's times have to rise. Neighboring pieces
@@ -103,8 +103,8 @@
   library also refuses a run with no samples, and targets or readings that don't match the channels.
 - A file has to be UTF-8, and no two of its columns may share a name, even if they're passed over.
   Any number of headings may be blank, as one of only spaces or tabs is.
-- A carriage return by itself counts as a line break in a cell. If that cell's heading is blank, the
-  refusal gives the column's number, from 1.
+- A carriage return by itself counts as a line break in a cell.
+- A refusal names a column whose heading is blank by its number, from 1.
 - A row with text only in a column that's passed over isn't empty, so it's refused.
 - A file needn't end with a line break, so one that's cut short in its last number is read as it
   stands.

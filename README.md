@@ -146,7 +146,8 @@ repeats or the exit code.
 - Below the header, a cell can't run over more than one line, even in a column that's passed over.
   Nothing tells a long note from two ditto marks (`"`) that have swallowed a row, so the file is
   refused. A heading may run over lines, so a stray quote there can still take rows into the header.
-- An overshoot that's shorter than the required samples goes unseen, even if it stalled the wing.
+- An overshoot that's shorter than the required samples goes unseen, even if it stalled the wing. So
+  does a longer one that flickers in and out of the range, too briefly for a lead-in or to be blind.
 - A run's first point has no approach unless the lead-in was recorded.
 - Slack can't tell shaking from creeping, so a stretch may take in more of the settling before it.
 
