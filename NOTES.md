@@ -1,42 +1,28 @@
 # Notes
 
-## Open questions
-1. **Does a sample that's off target break a blind spell, when a reason names channels?** The ticket
-   counts "only samples in which no set channel read off target". For now it does, so the samples
-   that count have to be in a row. With 2 required and alpha blank throughout, speeds of `30, 45, 30`
-   don't name alpha for a point at 30. No status depends on this.
-
 ## Rules that must always hold
-1. A point is never accepted without an unbroken stretch of at least the required number of
-   samples, with every channel in tolerance together. Here and below, a measured channel's tolerance
-   and repeat limit are multiplied by the point's slack. A drift limit never is.
-2. Nothing measured between two zeros that drifted too far is accepted, whatever its slack, and nor
-   is anything that lacks a zero before or after it.
+1. A point is never accepted without an unbroken stretch of at least the required number of samples,
+   on its targets, with every channel in range and in tolerance together. Slack multiplies a measured
+   channel's tolerance and repeat limit, and nothing else.
+2. Whatever its slack, nothing is accepted that lacks a zero before or after it, or that was measured
+   between two zeros that drifted too far. Nor is it if either zero was read at an end of the range
+   other than 0, on a channel with a drift limit.
 3. Samples from different configurations are never combined.
-4. A point whose valid repeats disagree is never accepted.
+4. A point with an approach is never accepted on a stretch that came from the other side or from no
+   known side, or whose channel has been blind since its lead-in. How a stretch was approached never
+   changes the status of a point with no approach.
 5. A steady stretch is never overlooked, so no tunnel time goes on a point that we already have. Here
-   and in rules 4 and 7, the stretches of a point with an approach are those that had it.
-6. Every point that isn't accepted is on the list of repeats once, under its own configuration, and
-   no accepted point is.
-7. A point with enough valid visits, whose valid stretches all agree, is accepted.
-8. Every zero and every sample that's supplied counts, even a blank one. A lost zero can hide a
-   drift.
-9. A report ends in an exit code of 0 only if every point is accepted.
-10. No point is accepted on a zero that was read at an end of its range other than 0, on a channel
-    with a drift limit.
-11. Every unused column of the plan, configuration of a run and name in `ignore_runs` is warned of,
-    and no name that's used ever is.
-12. A warning never changes a status, the list of repeats or the exit code.
-13. A point with an approach is never accepted on a stretch that came from the other side, or from
-    no known side.
-14. How a stretch was approached never changes the status of a point with no approach.
-15. One point's slack never changes another point's status or details.
-16. Slack never lets a point be accepted off its targets, or on a reading that's out of range.
-17. With every slack blank or 1, the report and the exit code are those of the same plan without the
-    column.
-18. Short of a refusal, a column that's passed over never changes a status or its details.
-19. Unless a file is refused, no line below its header is ever taken for part of another.
-20. A point is never accepted on an approach that was last seen before its channel went blind.
+   and in rule 6, the stretches of a point with an approach are those that had it.
+6. A point is accepted just when it has enough valid visits, and its valid stretches all agree.
+7. One point's slack never changes another point's status or details.
+8. Every point that isn't accepted is on the list of repeats once, under its own configuration, and
+   no accepted point is. A report ends in an exit code of 0 only if that list is empty.
+9. Every zero and every sample that's supplied counts, even a blank one, since a lost zero can hide a
+   drift. Unless a file is refused, no line below its header is ever taken for part of another.
+10. Every unused column of the plan, configuration of a run and name in `ignore_runs` is warned of,
+    and no name that's used ever is. A warning never changes a status, the list of repeats or the
+    exit code.
+11. Short of a refusal, a column that's passed over never changes a status or its details.
 
 ## Other rules that a user would notice
 - A difference that's exactly at a tolerance or a limit is allowed.
@@ -47,23 +33,19 @@
   text where a number belongs is refused.
 - Samples are taken to be raw, on the same scale as the zeros. If the logger has already subtracted
   the zeros, comparing repeats subtracts them a second time.
-- A measured channel is in tolerance if its readings in a stretch span at most twice the tolerance,
-  times the point's slack.
 - A slack is never rounded, so `3.0000000001` is refused, while `3.0`, `+3` and `1e1` are whole. A
   tolerance or a repeat limit that it multiplies may go beyond 1e9.
 - A row of the plan that has nothing but a slack of 1 is passed over, like an empty one. With any
   other slack, it's refused.
 - More slack can turn an accepted point doubtful. A stretch may grow to take in a zero, or a noisy
   visit may now give a stretch, which disagrees.
-- Of two levels in one spell on target, only the longer is used, or the later in a tie. The report
-  doesn't mention the other.
+- Of two stretches in one spell that tie for the longest, the later is used.
 - Points with different targets are judged apart, so one stretch can serve two whose tolerances
   overlap.
 - Two repeats that agree don't outvote a third. The point stays doubtful until an engineer names the
   run to ignore.
-- A condition that's listed again is a planned repeat, and needs a visit of its own. A new run name
-  is always a new visit, even if the tunnel never moved. A pause within a run never is, even with a
-  zero in it.
+- A new run name is always a new visit, even if the tunnel never moved. A pause within a run never
+  is, even with a zero in it.
 - Two stretches in one run are separate visits only if the tunnel was off target between them for
   the required number of samples in a row. A reading that's blank or beyond its range doesn't show
   that it was off target, but one at the very end of the range does.
@@ -79,7 +61,9 @@
   and the longest stretch starts after it, a shorter one from before the zero doesn't stand in.
 - Two visits with one approach needn't each have a lead-in. If alpha rises to its target and stays
   there while the speed leaves and returns, with no zero, that's two rising visits.
-- A gap in time or a zero doesn't break the row of samples that makes a channel blind.
+- A gap in time or a zero doesn't break the row of samples that makes a channel blind. When a reason
+  names blind channels, a sample that's off target does. With 2 required and alpha blank throughout,
+  speeds of `30, 45, 30` don't name alpha for a point at 30.
 - Any zero cuts the look back short, even one that's blank or has drifted.
 - Bad zeros invalidate only what was measured beside them, so a rerun between good ones rescues the
   point. The invalid stretch isn't compared with it.
@@ -92,8 +76,10 @@
 - A reading at the very end of the range never makes a channel blind. But in a sample on target,
   it's named as out of range.
 - A point that's doubtful for its zeros shows the fault of its latest invalid stretch.
-- Names are matched exactly, apart from spaces around them. A channel can't be named `point`,
-  `configuration`, `ignore_runs`, `approach`, `slack`, `run` or `time`, even if it's built by hand.
+- Names are matched exactly. Spaces around them are dropped only in files, and not in records that
+  are built by hand.
+- A channel can't be named `point`, `configuration`, `ignore_runs`, `approach`, `slack`, `run` or
+  `time`.
 - An approach has exactly one space before `rising` or `falling`, which are in lower case. The
   channel's name may have spaces of its own.
 - Runs, files and zeros may come in any order, but a run's times have to rise. Neighboring pieces
@@ -106,8 +92,6 @@
 - A carriage return by itself counts as a line break in a cell.
 - A refusal names a column whose heading is blank by its number, from 1.
 - A row with text only in a column that's passed over isn't empty, so it's refused.
-- A file needn't end with a line break, so one that's cut short in its last number is read as it
-  stands.
 - An option that's given twice is refused, so all the zeros have to be in one file.
 - Configurations to repeat come in the order of their first such point in the plan.
 - A column with a blank heading gets no warning, and nor do other files' columns or a zero's
