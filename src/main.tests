@@ -1034,6 +1034,256 @@ test "ditto marks don't swallow a zero or a point" with scenarios {
   })
 }
 
+test "a stretch may reach each limit exactly, and the later wins a tie" with scenarios {
+  with_small_tunnel(() => {
+    plan = """
+      point,configuration,alpha
+      P4,clean,4
+      P6,clean,6
+      P8,clean,8
+      """
+    samples = """
+      run,configuration,time,alpha,lift
+      1,clean,12.5,4,100
+      1,clean,20,6,130
+      1,clean,21,6,130
+      1,clean,22.500001,6,130
+      1,clean,30,8,160
+      1,clean,31,8,160
+      1,clean,32,8,160
+      1,clean,33,8,150
+      1,clean,34,8,150
+      1,clean,35,8,150
+      """
+    stdout = """
+      Point  Configuration  Status    Details
+      P4     clean          accepted  run 1, 10 s to 12.5 s, 3 samples
+      P6     clean          missing   steady for only 2 of 3 samples
+      P8     clean          accepted  run 1, 33 s to 35 s, 3 samples
+
+      2 accepted, 0 doubtful, 1 missing.
+
+      Repeat in clean:
+        P6  alpha 6  missing
+
+      """
+    write_file("plan", plan)
+    write_file("late", samples)
+    write_file("early", small_log("1,clean,10,4.05,99\n1,clean,11,3.95,101\n"))
+    expect tunnel("late early", "--required-samples 3 --max-gap 1.5")
+      == CommandResult { exit_code: 1, stdout }
+  })
+}
+
+test "a stretch needs a zero of its configuration on each side, and none inside" with scenarios {
+  with_small_tunnel(() => {
+    write_file(
+      "zeros",
+      "time,configuration,lift\n20,clean,0\n21,clean,0\n30.5,clean,0\n50,flaps,0\n",
+    )
+    plan = """
+      point,configuration,alpha
+      F4,flaps,4
+      C2,clean,2
+      C4,clean,4
+      C6,clean,6
+      C8,clean,8
+      """
+    samples = """
+      run,configuration,time,alpha,lift
+      1,clean,10,2,70
+      1,clean,11,2,70
+      1,clean,20,4,100
+      1,clean,21,4,100
+      1,clean,30,6,130
+      1,clean,31,6,130
+      1,clean,40,8,160
+      1,clean,41,8,160
+      2,flaps,60,4,170
+      2,flaps,61,4,170
+      """
+    stdout = """
+      Point  Configuration  Status    Details
+      F4     flaps          doubtful  run 2, 60 s to 61 s: no closing zero in this configuration
+      C2     clean          doubtful  run 1, 10 s to 11 s: no opening zero in this configuration
+      C4     clean          accepted  run 1, 20 s to 21 s, 2 samples
+      C6     clean          doubtful  run 1, 30 s to 31 s: the zero at 30.5 s falls inside it, so check the clocks
+      C8     clean          doubtful  run 1, 40 s to 41 s: no closing zero in this configuration
+
+      1 accepted, 4 doubtful, 0 missing.
+
+      Repeat in flaps:
+        F4  alpha 4  doubtful
+
+      Repeat in clean:
+        C2  alpha 2  doubtful
+        C6  alpha 6  doubtful
+        C8  alpha 8  doubtful
+
+      """
+    expect judge_sweep(plan, samples) == CommandResult { exit_code: 1, stdout }
+  })
+}
+
+test "drift spoils only what's between those zeros, and repeats allow for a zero that moved"
+    with scenarios {
+  with_small_tunnel(() => {
+    write_file("zeros", "time,configuration,lift\n0,,0\n20,,0.5\n40,,-0.4\n50,,10\n70,,10\n")
+    plan = """
+      point,configuration,alpha,slack
+      P4,clean,4,
+      P8,clean,8,
+      P16,clean,16,3
+      """
+    samples = """
+      run,configuration,time,alpha,lift
+      1,clean,10,4,100
+      1,clean,11,4,100
+      2,clean,30,8,120
+      2,clean,31,8,120
+      2,clean,32,16,200
+      2,clean,33,16,205
+      3,clean,60,4,110
+      3,clean,61,4,110
+      3,clean,62,8,170
+      3,clean,63,8,170
+      """
+    stdout = """
+      Point  Configuration  Status    Details
+      P4     clean          accepted  run 1, 10 s to 11 s, 2 samples; run 3, 60 s to 61 s, 2 samples
+      P8     clean          accepted  run 3, 62 s to 63 s, 2 samples
+      P16    clean          doubtful  run 2, 32 s to 33 s: lift zero drifted by -0.9 (limit 0.5) from 20 s to 40 s
+
+      2 accepted, 1 doubtful, 0 missing.
+
+      Repeat in clean:
+        P16  alpha 16  doubtful
+
+      """
+    expect judge_sweep(plan, samples) == CommandResult { exit_code: 1, stdout }
+  })
+}
+
+test "an off-target sample or a new run breaks the row that names a blind channel" with scenarios {
+  with_small_tunnel(() => {
+    write_file("channels", channels_with_speed)
+    plan = """
+      point,configuration,speed,alpha
+      A,clean,30,4
+      B,clean,45,4
+      C,clean,60,4
+      """
+    samples = """
+      run,configuration,time,speed,alpha,lift
+      1,clean,10,30,,100
+      1,clean,11,45,,100
+      1,clean,12,30,,100
+      2,clean,13,30,,100
+      2,clean,14,60,,100
+      2,clean,15,,,100
+      """
+    stdout = """
+      Point  Configuration  Status   Details
+      A      clean          missing  never on target
+      B      clean          missing  never on target
+      C      clean          missing  never on target; blank or out of range: alpha
+
+      0 accepted, 0 doubtful, 3 missing.
+
+      Repeat in clean:
+        A  speed 30, alpha 4  missing
+        B  speed 45, alpha 4  missing
+        C  speed 60, alpha 4  missing
+
+      """
+    expect judge_sweep(plan, samples) == CommandResult { exit_code: 1, stdout }
+  })
+}
+
+test "a reading at or beyond an end of the range can be on target, but is never steady"
+    with scenarios {
+  with_small_tunnel(() => {
+    plan = """
+      point,configuration,alpha,approach
+      A,clean,25,
+      B,clean,-20,
+      C,clean,12,alpha falling
+      """
+    samples = """
+      run,configuration,time,alpha,lift
+      1,clean,10,25,100
+      1,clean,11,25,100
+      1,clean,12,-20.02,-90
+      1,clean,13,12,170
+      1,clean,14,12,170
+      """
+    stdout = """
+      Point  Configuration  Status    Details
+      A      clean          missing   steady for only 0 of 2 samples; blank or out of range: alpha
+      B      clean          missing   steady for only 0 of 2 samples; blank or out of range: alpha
+      C      clean          accepted  run 1, 13 s to 14 s, 2 samples
+
+      1 accepted, 0 doubtful, 2 missing.
+
+      Repeat in clean:
+        A  alpha 25   missing
+        B  alpha -20  missing
+
+      """
+    expect judge_sweep(plan, samples) == CommandResult { exit_code: 1, stdout }
+  })
+}
+
+test "stopping the wind makes a second visit, but a lost reading and a gust don't" with scenarios {
+  with_small_tunnel(() => {
+    write_file("channels", channels_with_speed)
+    plan = """
+      point,configuration,speed,alpha
+      A1,clean,30,4
+      A2,clean,30,4
+      B1,clean,30,8
+      B2,clean,30,8
+      """
+    samples = """
+      run,configuration,time,speed,alpha,lift
+      1,clean,10,30,4,100
+      1,clean,11,30,4,100
+      1,clean,12,0,4,0
+      1,clean,13,0,4,0
+      1,clean,14,30,4,100
+      1,clean,15,30,4,100
+      2,clean,20,30,8,160
+      2,clean,21,30,8,160
+      2,clean,22,-9999,8,160
+      2,clean,23,31,8,160
+      2,clean,24,30,8,160
+      2,clean,25,30,8,160
+      """
+    stdout = """
+      Point  Configuration  Status    Details
+      A1     clean          accepted  run 1, 10 s to 11 s, 2 samples; run 1, 14 s to 15 s, 2 samples
+      A2     clean          accepted  run 1, 10 s to 11 s, 2 samples; run 1, 14 s to 15 s, 2 samples
+      B1     clean          accepted  run 2, 20 s to 21 s, 2 samples; run 2, 24 s to 25 s, 2 samples
+      B2     clean          missing   a planned repeat, with 1 of 2 visits made
+
+      3 accepted, 0 doubtful, 1 missing.
+
+      Repeat in clean:
+        B2  speed 30, alpha 8  missing
+
+      """
+    expect judge_sweep(plan, samples) == CommandResult { exit_code: 1, stdout }
+  })
+}
+
+test "runs that share a time are refused, even in different files" with scenarios {
+  with_small_tunnel(() => {
+    write_file("more", small_log("2,clean,11,4,100\n2,clean,12,4,100\n"))
+    expect tunnel("samples more", short_stretches)
+      == refusal("runs 1 and 2 overlap in time; all runs and zeros have to share one clock")
+  })
+}
+
 fn judge_files(given: naming.Files) -> CommandResult {
   write_file("plan", given.plan)
   for at, text in given.samples { write_file("log{at}", text) }
