@@ -3,8 +3,9 @@
 part proofs/approaches
 
 import ./campaign { Campaign }
-import ./inputs { Approach, Channel, Direction, Point, Sample }
-import ./stretches { Stretch, are_in_order, is_on_target, is_steady, position }
+import ./inputs { Approach, Direction, Point }
+import ./stretches { Stretch, are_in_order, is_steady }
+import ./targets { Location, Target, is_on_side, is_unseen, locate }
 
 // The stretch had the point's approach, if the point has one. This shares no code with the search.
 pub spec fn serves(campaign: Campaign, point: Point, stretch: Stretch) -> Bool {
@@ -87,23 +88,6 @@ spec fn has_no_lead_in(
   }
 }
 
-spec fn is_on_side(
-  sample: Sample,
-  point: Point,
-  channels: [Channel],
-  at: Size,
-  direction: Direction,
-) -> Bool {
-  channels.get(at) is some(channel)
-    and point.targets.get(at) is some(some(target))
-    and sample.readings.get(at) is some(some(reading))
-    and channel.low <= reading <= channel.high
-    and match direction {
-      :rising => reading < target - channel.tolerance
-      :falling => reading > target + channel.tolerance
-    }
-}
-
 // The channel was blank or beyond its range for the required number of samples in a row, earlier in
 // a stretch's run. It may have gone anywhere.
 spec fn is_blind(campaign: Campaign, channel: Size, stretch: Stretch, start: Size) -> Bool {
@@ -117,13 +101,6 @@ spec fn is_never_blind(campaign: Campaign, channel: Size, stretch: Stretch, earl
   every start: Size {
     if start >= earliest { not is_blind(campaign, channel, stretch, start) }
   }
-}
-
-spec fn is_unseen(sample: Sample, channels: [Channel], at: Size) -> Bool {
-  channels.get(at) is some(channel)
-    and if sample.readings.get(at) is some(some(reading)) {
-      reading < channel.low or reading > channel.high
-    }
 }
 
 // No zero was read after this sample of the stretch's run, up to the stretch's first.
@@ -161,7 +138,7 @@ pub fn keep_approached(campaign: Campaign, point: Point, found: [Stretch]) -> Li
         direction_lasts(campaign, point, approach.channel, found[at - 1], stretch)
       }
 
-      if since is some(clue) { direction = clue.direction }
+      if since is some(location) { direction = location.direction }
     } else {
       direction = look_back(campaign, point, approach.channel, stretch, earliest)?.direction
     }
@@ -223,21 +200,8 @@ fn start_of_flow(campaign: Campaign, stretch: Stretch) -> Size {
   samples.partition_point(sample => sample.time < campaign.zeros[next - 1].time)
 }
 
-// What a sample says of a channel that isn't seen to be on target, and the approach that follows
-// from the required number of such samples in a row.
-table Clue | direction: Direction? {
-  below    | :rising
-  above    | :falling
-  unseen   | none
-}
-
-spec fn is_clue(sample: Sample, point: Point, channels: [Channel], at: Size, found: Clue?) -> Bool {
-  (found == :below) == is_on_side(sample, point, channels, at, :rising)
-    and (found == :above) == is_on_side(sample, point, channels, at, :falling)
-    and (found == :unseen) == is_unseen(sample, channels, at)
-}
-
-// Returns the clue of the latest lead-in or blind spell between `earliest` and the stretch.
+// Returns where the channel was in its latest lead-in or blind spell between `earliest` and the
+// stretch.
 //
 // Each place is tried from its far end, since neither can reach past the sample that spoils it.
 // So a channel that stays on target is passed over in strides of the required number.
@@ -247,14 +211,14 @@ fn look_back(
   channel: Size,
   stretch: Stretch,
   earliest: Size,
-) -> Clue? {
+) -> Location? {
   require stretch.end <= campaign.runs[stretch.run].samples.size
-  claim if result is some(clue) {
+  claim if result is some(location) {
     any start: Size {
       start >= earliest
         and has_no_lead_in(campaign, point, channel, stretch, start + 1)
         and is_never_blind(campaign, channel, stretch, start + 1)
-        and if clue.direction is some(direction) {
+        and if location.direction is some(direction) {
           is_lead_in(campaign, point, channel, stretch, start, direction)
         } else {
           is_blind(campaign, channel, stretch, start)
@@ -267,6 +231,8 @@ fn look_back(
 
   samples = campaign.runs[stretch.run].samples
   required = campaign.criteria.required_samples
+  value = point.targets[channel] else panic("a campaign has approaches only on set channels")
+  target = Target { channel, value }
   var end = stretch.start
   while end - earliest >= required {
     invariant end <= stretch.start
@@ -274,30 +240,19 @@ fn look_back(
       and is_never_blind(campaign, channel, stretch, end - required + 1)
 
     start = end - required
-    clue = clue_in(samples[start], point, campaign.channels, channel)
+    location = locate(samples[start], target, campaign.channels)
     var at = start
-    while clue is not none
+    while location != :on_target
         and at < end
-        and clue_in(samples[at], point, campaign.channels, channel) == clue {
-      invariant start <= at <= end and (at == start or clue is not none)
+        and locate(samples[at], target, campaign.channels) == location {
+      invariant start <= at <= end and (at == start or location != :on_target)
 
       at += 1
     }
 
-    if at == end { return clue }
+    if at == end { return location }
     end = at
   }
 
   none
-}
-
-// A reading that's on target gives none.
-fn clue_in(sample: Sample, point: Point, channels: [Channel], at: Size) -> Clue? {
-  claim is_clue(sample, point, channels, at, result)
-
-  channel = channels[at]
-  reading = position(sample, channels, at) else return :unseen
-  target = try point.targets[at]
-  if is_on_target(reading, target, channel) { return none }
-  if reading < target { :below } else { :above }
 }

@@ -1,5 +1,5 @@
 import ./fixtures { campaign_of, dwell, point, run, zero }
-import ./inputs { Reading, Run, Time, Zero }
+import ./inputs { Reading, Run, Sample, Time, Zero }
 
 // How the angle reached 2 before the last three samples of the last run.
 fn last_direction(take runs: List<Run>, take zeros: List<Zero> = []) -> Direction? {

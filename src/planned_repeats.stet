@@ -3,8 +3,9 @@
 part proofs/planned_repeats
 
 import ./campaign { Campaign }
-import ./inputs { Channel, Point, Sample }
-import ./stretches { Stretch, are_in_order, is_on_target, is_steady, position }
+import ./inputs { Point, Sample }
+import ./stretches { Stretch, are_in_order, is_steady }
+import ./targets { Target, are_targets_of, is_off_target, is_seen_off_target, targets_of }
 
 // Which listing of its condition a point is, counting from 1.
 pub spec fn listing(plan: [Point], at: Int) -> Int {
@@ -43,16 +44,6 @@ spec fn was_off_target(
   0 <= start
     and end <= samples.size
     and every at in start..end { is_off_target(samples[at], point, campaign.channels) }
-}
-
-// Only a reading that the instrument can give shows where the tunnel was.
-spec fn is_off_target(sample: Sample, point: Point, channels: [Channel]) -> Bool {
-  any at, channel in channels {
-    point.targets.get(at) is some(some(target))
-      and sample.readings.get(at) is some(some(reading))
-      and channel.low <= reading <= channel.high
-      and (reading < target - channel.tolerance or reading > target + channel.tolerance)
-  }
 }
 
 pub spec fn are_visits_among(
@@ -96,18 +87,26 @@ pub fn separate_visits(campaign: Campaign, point: Point, found: [Stretch]) -> In
     no_more_than_arrivals(campaign, point, found, chosen)
   }
 
+  targets = targets_of(point, campaign.channels)
   var visits = 0
   for at, stretch in found {
     invariant visits == arrivals(campaign, point, found[..at]).size
 
-    if at == 0 or left_between(campaign, point, found[at - 1], stretch) { visits += 1 }
+    if at == 0 or left_between(campaign, point, targets, found[at - 1], stretch) { visits += 1 }
   }
 
   visits
 }
 
 // Within one run, leaving takes as many samples in a row as a stretch does.
-fn left_between(campaign: Campaign, point: Point, earlier: Stretch, later: Stretch) -> Bool {
+fn left_between(
+  campaign: Campaign,
+  point: Point,
+  targets: [Target],
+  earlier: Stretch,
+  later: Stretch,
+) -> Bool {
+  proved require are_targets_of(targets, point, campaign.channels)
   proved require stretches.comes_before(earlier, later)
   claim result == is_return(campaign, point, earlier, later)
 
@@ -128,20 +127,8 @@ fn left_between(campaign: Campaign, point: Point, earlier: Stretch, later: Stret
     invariant away == done
       or not is_off_target(samples[earlier.end + done - away - 1], point, campaign.channels)
 
-    away = if is_away(sample, point, campaign.channels) { away + 1 } else { 0 }
+    away = if is_seen_off_target(sample, targets, campaign.channels) { away + 1 } else { 0 }
     if away >= campaign.criteria.required_samples { return true }
-  }
-
-  false
-}
-
-fn is_away(sample: Sample, point: Point, channels: [Channel]) -> Bool {
-  claim result == is_off_target(sample, point, channels)
-
-  for at, channel in channels {
-    target = point.targets[at] else continue
-    reading = position(sample, channels, at) else continue
-    if not is_on_target(reading, target, channel) { return true }
   }
 
   false

@@ -1,7 +1,10 @@
 // Says why a point is missing, so that the rerun doesn't go the same way.
 import ./campaign { Campaign }
-import ./inputs { Approach, Channel, Point, Sample }
-import ./stretches { Stretch, Target, is_at, is_in_range, is_on_target, position, targets_of }
+import ./inputs { Approach, Point }
+import ./stretches { Stretch }
+import ./targets {
+  is_on_target_ignoring_range, is_seen_off_target, is_strictly_in_range, locate, targets_of,
+}
 
 // `unreadable` has the channels that were blank or out of range at some time on target, and the set
 // channels that were blind while the tunnel may have been on target.
@@ -37,33 +40,25 @@ pub fn survey(campaign: Campaign, point: Point) -> Survey {
     if not point.draws_on(run) { continue }
     var nearby = 0
     for sample in run.samples {
-      if is_away(sample, targets, campaign.channels) {
+      if is_seen_off_target(sample, targets, campaign.channels) {
         nearby = 0
         continue
       }
 
       nearby += 1
       for at, target in targets {
-        is_seen = position(sample, campaign.channels, target.channel) is not none
+        is_seen = locate(sample, target, campaign.channels) != :unseen
         unseen[at] = if is_seen { 0 } else { min(unseen[at] + 1, nearby) }
         if unseen[at] == campaign.criteria.required_samples { _ = unreadable.add(target.channel) }
       }
 
-      if not is_at(sample, targets, campaign.channels) { continue }
+      if not is_on_target_ignoring_range(sample, targets, campaign.channels) { continue }
       was_on_target = true
       for at, channel in campaign.channels {
-        is_readable = sample.readings[at] is some(reading) and is_in_range(reading, channel)
-        if not is_readable { _ = unreadable.add(at) }
+        if not is_strictly_in_range(sample.readings[at], channel) { _ = unreadable.add(at) }
       }
     }
   }
 
   Survey { was_on_target, unreadable: unreadable.keys().sorted() }
-}
-
-fn is_away(sample: Sample, targets: [Target], channels: [Channel]) -> Bool {
-  targets.any(target => {
-    position(sample, channels, target.channel) is some(reading)
-      and not is_on_target(reading, target.value, channels[target.channel])
-  })
 }

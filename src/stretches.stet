@@ -3,8 +3,11 @@
 // A visit is an unbroken series of samples that are each usable: on the point's targets, with every
 // instrument reading inside its range. Each visit gives one stretch, its longest settled part.
 import ./campaign { Campaign }
-import ./inputs { Channel, Point, Reading, Sample, allowed_units }
+import ./inputs { Channel, Point, Sample, allowed_units }
 import ./settling
+import ./targets {
+  Target, are_targets_of, is_on_target_ignoring_range, is_strictly_in_range, targets_of,
+}
 
 // The samples from `start` up to but not including `end`, in one of a campaign's runs.
 pub data Stretch { run: Size, start: Size, end: Size } where start < end
@@ -190,12 +193,12 @@ fn find_in_run(campaign: Campaign, point: Point, run: Size) -> List<Stretch> {
     }
 
     // Nearly every sample is at some other point, which its targets alone are enough to show.
-    if not is_at(samples[start], targets, campaign.channels) {
+    if not is_on_target_ignoring_range(samples[start], targets, campaign.channels) {
       start += 1
       continue
     }
 
-    end = end_of_visit(campaign, point, samples, start)
+    end = end_of_visit(campaign, point, targets, samples, start)
     if end == start {
       start += 1
     } else {
@@ -207,33 +210,16 @@ fn find_in_run(campaign: Campaign, point: Point, run: Size) -> List<Stretch> {
   found
 }
 
-// One of a point's targets, with its channel's position.
-pub data Target { channel: Size, value: Reading }
-
-// Leaves out the measured channels, of which a model with pressure taps has hundreds.
-pub fn targets_of(point: Point, channels: [Channel]) -> List<Target> {
-  claim every target in result {
-    target.channel < channels.size and point.targets.get(target.channel) == some(some(target.value))
-  }
-
-  var targets = List<Target>()
-  for channel in 0..channels.size {
-    if point.targets[channel] is some(value) { targets.push(Target { channel, value }) }
-  }
-
-  targets
-}
-
-pub fn is_at(sample: Sample, targets: [Target], channels: [Channel]) -> Bool {
-  targets.all(target => {
-    sample.readings[target.channel] is some(reading)
-      and is_on_target(reading, target.value, channels[target.channel])
-  })
-}
-
 // Returns `start` itself if that sample isn't usable.
-fn end_of_visit(campaign: Campaign, point: Point, samples: [Sample], start: Size) -> Size {
+fn end_of_visit(
+  campaign: Campaign,
+  point: Point,
+  targets: [Target],
+  samples: [Sample],
+  start: Size,
+) -> Size {
   require start < samples.size
+  proved require are_targets_of(targets, point, campaign.channels)
   claim start <= result <= samples.size
   claim is_unbroken_visit(campaign, point, samples, start, result)
   claim result == samples.size
@@ -242,7 +228,7 @@ fn end_of_visit(campaign: Campaign, point: Point, samples: [Sample], start: Size
       and samples[result].time - samples[result - 1].time > campaign.criteria.max_gap
 
   var end = start
-  while end < samples.size and is_usable(samples[end], point, campaign.channels) {
+  while end < samples.size and is_usable(samples[end], targets, campaign.channels) {
     if end > start and samples[end].time - samples[end - 1].time > campaign.criteria.max_gap {
       break
     }
@@ -253,34 +239,18 @@ fn end_of_visit(campaign: Campaign, point: Point, samples: [Sample], start: Size
   end
 }
 
-fn is_usable(sample: Sample, point: Point, channels: [Channel]) -> Bool {
-  claim result == is_in_tolerance(sample, point, channels)
-
-  for at, channel in channels {
-    reading = sample.readings[at] else return false
-    if not is_in_range(reading, channel) { return false }
-    if point.targets[at] is some(target) and not is_on_target(reading, target, channel) {
-      return false
+fn is_usable(sample: Sample, targets: [Target], channels: [Channel]) -> Bool {
+  claim every point: Point {
+    if are_targets_of(targets, point, channels) {
+      result == is_in_tolerance(sample, point, channels)
     }
   }
 
-  true
-}
+  for at, channel in channels {
+    if not is_strictly_in_range(sample.readings[at], channel) { return false }
+  }
 
-// A saturated instrument reads the very end of its range, and looks perfectly steady there.
-pub fn is_in_range(reading: Reading, channel: Channel) -> Bool {
-  channel.low < reading < channel.high
-}
-
-// Where a set channel was. A blank reading doesn't show that, and nor does one beyond the range,
-// such as a logger's -9999. One at the very end does, as a speed of 0 is with the wind off.
-pub fn position(sample: Sample, channels: [Channel], at: Size) -> Reading? {
-  reading = try sample.readings[at]
-  if channels[at].low <= reading <= channels[at].high { reading } else { none }
-}
-
-pub fn is_on_target(reading: Reading, target: Reading, channel: Channel) -> Bool {
-  (reading - target).abs() <= channel.tolerance
+  is_on_target_ignoring_range(sample, targets, channels)
 }
 
 // Returns the longest part of a visit in which every channel is settled. Of two that tie, it takes

@@ -1,5 +1,5 @@
 import ./fixtures { campaign_of, dwell, in_buffet, point, run }
-import ./inputs { Run, Slack }
+import ./inputs { Reading, Run, Slack }
 
 // The stretches at an angle of 2, each as its run, start and end.
 fn found_in(take runs: List<Run>, slack: Slack = 1) -> List<(Int, Int, Int)> {
