@@ -200,10 +200,10 @@ fn start_of_flow(campaign: Campaign, stretch: Stretch) -> Size {
   samples.partition_point(sample => sample.time < campaign.zeros[next - 1].time)
 }
 
-// Returns where the channel was in its latest lead-in or blind spell between `earliest` and the
-// stretch.
+// Looks between `earliest` and the stretch for the latest samples that were a lead-in or made the
+// channel blind, and returns its location in them.
 //
-// Each place is tried from its far end, since neither can reach past the sample that spoils it.
+// Each candidate is tried from its far end, since none can reach past the sample that spoils it.
 // So a channel that stays on target is passed over in strides of the required number.
 fn look_back(
   campaign: Campaign,

@@ -69,8 +69,8 @@ fn group_repeats(plan: [Point], judged: [Verdict]) -> List<Group> {
     invariant lists_the_rest(groups, plan[..at], judged[..at])
 
     if judged[at] is :accepted(_) { continue }
-    if groups.find_where(group => group.configuration == point.configuration) is some(place) {
-      groups[place].points.push(at)
+    if groups.find_where(group => group.configuration == point.configuration) is some(position) {
+      groups[position].points.push(at)
     } else {
       groups.push(Group { configuration: point.configuration, points: [at] })
     }

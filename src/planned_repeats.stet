@@ -1,5 +1,8 @@
 // A plan may list one condition several times, to test that it repeats. Each listing then needs a
 // visit of its own, or the repeat would be accepted without ever being run.
+//
+// A visit lasts until its run ends, or the tunnel is off target for the required number of samples
+// in a row. A gust ends only a spell, so one visit may have many stretches.
 part proofs/planned_repeats
 
 import ./campaign { Campaign }
@@ -67,8 +70,7 @@ pub fn visits_needed(plan: [Point], at: Size) -> Int {
   })
 }
 
-// Counts stretches, which are in order of time, as one visit unless the tunnel really left the
-// point between them. A gust or a lost reading splits a stretch, but doesn't repeat the point.
+// Counts the visits that these stretches, which are in order of time, were measured in.
 pub fn separate_visits(campaign: Campaign, point: Point, found: [Stretch]) -> Int {
   proved require are_in_order(found)
   proved require every stretch in found { is_steady(campaign, point, stretch) }
@@ -113,22 +115,27 @@ fn left_between(
   if earlier.run != later.run { return true }
 
   samples = campaign.runs[later.run].samples
-  var away = 0
+  var off_count = 0
   for done, sample in samples[earlier.end..later.start] {
-    // `away` counts the off-target samples in a row that end here, and it has never been enough.
-    invariant 0 <= away <= done and away < campaign.criteria.required_samples
+    // That many off-target samples in a row end here, and there have never been enough.
+    invariant 0 <= off_count <= done and off_count < campaign.criteria.required_samples
     invariant was_off_target(
       campaign,
       point,
       samples,
-      earlier.end + done - away,
+      earlier.end + done - off_count,
       earlier.end + done,
     )
-    invariant away == done
-      or not is_off_target(samples[earlier.end + done - away - 1], point, campaign.channels)
+    invariant off_count == done
+      or not is_off_target(samples[earlier.end + done - off_count - 1], point, campaign.channels)
 
-    away = if is_seen_off_target(sample, targets, campaign.channels) { away + 1 } else { 0 }
-    if away >= campaign.criteria.required_samples { return true }
+    off_count = if is_seen_off_target(sample, targets, campaign.channels) {
+      off_count + 1
+    } else {
+      0
+    }
+
+    if off_count >= campaign.criteria.required_samples { return true }
   }
 
   false

@@ -1,4 +1,4 @@
-// Compares the measurements of a point that was visited more than once.
+// Compares a point's measurements with each other, whether they're from one visit or several.
 import ./campaign { Campaign }
 import ./inputs { Point, Quantity, Reading, allowed_units }
 import ./zeros { Measurement }

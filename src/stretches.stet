@@ -1,7 +1,8 @@
 // Finds the steady stretches at a planned point.
 //
-// A visit is an unbroken series of samples that are each usable: on the point's targets, with every
-// instrument reading inside its range. Each visit gives one stretch, its longest settled part.
+// A spell is an unbroken series of samples that are each usable: on the point's targets, with every
+// instrument reading strictly inside its range. Any gust, lost reading or long gap in time ends it.
+// Each spell gives one stretch, its longest settled part.
 import ./campaign { Campaign }
 import ./inputs { Channel, Point, Sample, allowed_units }
 import ./settling
@@ -40,11 +41,11 @@ spec fn holds_steady(
   end: Int,
 ) -> Bool {
   0 <= start < end <= samples.size
-    and is_unbroken_visit(campaign, point, samples, start, end)
+    and is_unbroken_spell(campaign, point, samples, start, end)
     and are_all_settled(point, samples, start, end, campaign.channels)
 }
 
-spec fn is_unbroken_visit(
+spec fn is_unbroken_spell(
   campaign: Campaign,
   point: Point,
   samples: [Sample],
@@ -95,24 +96,24 @@ spec fn has_settled(
   }
 }
 
-// The one stretch that a visit gives: its longest that's steady, and of those the latest.
+// The one stretch that a spell gives: its longest that's steady, and of those the latest.
 pub spec fn is_best(campaign: Campaign, point: Point, stretch: Stretch) -> Bool {
   is_steady(campaign, point, stretch) and every other: Stretch {
-    if is_steady(campaign, point, other) and share_a_visit(campaign, point, stretch, other) {
+    if is_steady(campaign, point, other) and share_a_spell(campaign, point, stretch, other) {
       is_as_good(stretch, other.start, other.end)
     }
   }
 }
 
 spec fn stands_for(campaign: Campaign, point: Point, stretch: Stretch, other: Stretch) -> Bool {
-  share_a_visit(campaign, point, stretch, other) and is_as_good(stretch, other.start, other.end)
+  share_a_spell(campaign, point, stretch, other) and is_as_good(stretch, other.start, other.end)
 }
 
-spec fn share_a_visit(campaign: Campaign, point: Point, a: Stretch, b: Stretch) -> Bool {
+spec fn share_a_spell(campaign: Campaign, point: Point, a: Stretch, b: Stretch) -> Bool {
   run = campaign.runs.get(a.run) else return false
   a.run == b.run
     and max(a.end, b.end) <= run.samples.size
-    and is_unbroken_visit(campaign, point, run.samples, min(a.start, b.start), max(a.end, b.end))
+    and is_unbroken_spell(campaign, point, run.samples, min(a.start, b.start), max(a.end, b.end))
 }
 
 spec fn is_as_good(stretch: Stretch, start: Int, end: Int) -> Bool {
@@ -131,7 +132,7 @@ pub spec fn comes_before(a: Stretch, b: Stretch) -> Bool {
   a.run < b.run or a.run == b.run and a.end <= b.start
 }
 
-// Returns the stretch of each visit to the point, however short, in order of time.
+// Returns the stretch of each of the point's spells, however short, in order of time.
 pub fn find(campaign: Campaign, point: Point) -> List<Stretch> {
   claim every stretch in result { is_best(campaign, point, stretch) }
   claim every stretch: Stretch {
@@ -140,7 +141,7 @@ pub fn find(campaign: Campaign, point: Point) -> List<Stretch> {
 
   claim are_in_order(result)
 
-  // No steady stretch is overlooked: its visit gives one that's at least as long.
+  // No steady stretch is overlooked: its spell gives one that's at least as long.
   claim every other: Stretch {
     if is_steady(campaign, point, other) {
       any stretch in result { stands_for(campaign, point, stretch, other) }
@@ -177,11 +178,11 @@ fn find_in_run(campaign: Campaign, point: Point, run: Size) -> List<Stretch> {
   targets = targets_of(point, campaign.channels)
   var found = List<Stretch>(), start: Size = 0
   while start < samples.size {
-    // No steady stretch crosses the end of a visit, so none is lost by going straight on from
+    // No steady stretch crosses the end of a spell, so none is lost by going straight on from
     // there.
     invariant start == 0
       or start == samples.size
-      or not is_unbroken_visit(campaign, point, samples, start - 1, start + 1)
+      or not is_unbroken_spell(campaign, point, samples, start - 1, start + 1)
     invariant every stretch in found {
       stretch.run == run and stretch.end <= start and is_best(campaign, point, stretch)
     }
@@ -198,7 +199,7 @@ fn find_in_run(campaign: Campaign, point: Point, run: Size) -> List<Stretch> {
       continue
     }
 
-    end = end_of_visit(campaign, point, targets, samples, start)
+    end = end_of_spell(campaign, point, targets, samples, start)
     if end == start {
       start += 1
     } else {
@@ -211,7 +212,7 @@ fn find_in_run(campaign: Campaign, point: Point, run: Size) -> List<Stretch> {
 }
 
 // Returns `start` itself if that sample isn't usable.
-fn end_of_visit(
+fn end_of_spell(
   campaign: Campaign,
   point: Point,
   targets: [Target],
@@ -221,7 +222,7 @@ fn end_of_visit(
   require start < samples.size
   proved require are_targets_of(targets, point, campaign.channels)
   claim start <= result <= samples.size
-  claim is_unbroken_visit(campaign, point, samples, start, result)
+  claim is_unbroken_spell(campaign, point, samples, start, result)
   claim result == samples.size
     or not is_in_tolerance(samples[result], point, campaign.channels)
     or result > start
@@ -253,41 +254,41 @@ fn is_usable(sample: Sample, targets: [Target], channels: [Channel]) -> Bool {
   is_on_target_ignoring_range(sample, targets, channels)
 }
 
-// Returns the longest part of a visit in which every channel is settled. Of two that tie, it takes
+// Returns the longest part of a spell in which every channel is settled. Of two that tie, it takes
 // the later, which has had longer to settle.
 fn longest_settled(
   point: Point,
   samples: [Sample],
-  visit: Stretch,
+  spell: Stretch,
   channels: [Channel],
 ) -> Stretch {
-  require visit.end <= samples.size
-  claim result.run == visit.run and visit.start <= result.start and result.end <= visit.end
+  require spell.end <= samples.size
+  claim result.run == spell.run and spell.start <= result.start and result.end <= spell.end
   claim are_all_settled(point, samples, result.start, result.end, channels)
   claim every from: Size, to: Size {
-    if visit.start <= from < to <= visit.end
+    if spell.start <= from < to <= spell.end
         and are_all_settled(point, samples, from, to, channels) {
       is_as_good(result, from, to)
     }
   }
 
   // For each sample, the earliest start that all the channels so far allow.
-  var starts = List<Size>.filled(visit.size(), visit.start)
+  var starts = List<Size>.filled(spell.size(), spell.start)
   for at, channel in channels {
-    invariant starts.size == visit.size()
+    invariant starts.size == spell.size()
     invariant every k in 0..starts.size {
-      is_earliest_start(point, samples, visit, starts[k], visit.start + k + 1, channels[..at])
+      is_earliest_start(point, samples, spell, starts[k], spell.start + k + 1, channels[..at])
     }
 
-    own = channel_starts(point, samples, visit, at, channel)
+    own = channel_starts(point, samples, spell, at, channel)
     starts = List.filled_by(starts.size, k => max(starts[k], own[k]))
   }
 
-  var best = Stretch { ..visit, end: visit.start + 1 }
+  var best = Stretch { ..spell, end: spell.start + 1 }
   for k, start in starts {
-    invariant every done in 0..k { is_as_good(best, starts[done], visit.start + done + 1) }
+    invariant every done in 0..k { is_as_good(best, starts[done], spell.start + done + 1) }
 
-    candidate = Stretch { ..visit, start, end: visit.start + k + 1 }
+    candidate = Stretch { ..spell, start, end: spell.start + k + 1 }
     if candidate.size() >= best.size() { best = candidate }
   }
 
@@ -297,40 +298,40 @@ fn longest_settled(
 spec fn is_earliest_start(
   point: Point,
   samples: [Sample],
-  visit: Stretch,
+  spell: Stretch,
   start: Int,
   end: Int,
   channels: [Channel],
 ) -> Bool {
-  visit.start <= start < end
+  spell.start <= start < end
     and are_all_settled(point, samples, start, end, channels)
-    and (start == visit.start or not are_all_settled(point, samples, start - 1, end, channels))
+    and (start == spell.start or not are_all_settled(point, samples, start - 1, end, channels))
 }
 
-// For each sample of a visit, returns where one channel's longest settled window up to it starts.
+// For each sample of a spell, returns where one channel's longest settled window up to it starts.
 fn channel_starts(
   point: Point,
   samples: [Sample],
-  visit: Stretch,
+  spell: Stretch,
   at: Size,
   channel: Channel,
 ) -> List<Size> {
-  require visit.end <= samples.size
-  claim result.size == visit.size()
+  require spell.end <= samples.size
+  claim result.size == spell.size()
   claim every k in 0..result.size {
-    visit.start <= result[k] <= visit.start + k
-      and has_settled(point, samples, result[k], visit.start + k + 1, at, channel)
+    spell.start <= result[k] <= spell.start + k
+      and has_settled(point, samples, result[k], spell.start + k + 1, at, channel)
   }
 
   claim every k in 0..result.size {
-    result[k] == visit.start
-      or not has_settled(point, samples, result[k] - 1, visit.start + k + 1, at, channel)
+    result[k] == spell.start
+      or not has_settled(point, samples, result[k] - 1, spell.start + k + 1, at, channel)
   }
 
-  values = samples[visit.start..visit.end].map(sample => {
-    sample.readings[at] else panic("a visit's samples have every reading")
+  values = samples[spell.start..spell.end].map(sample => {
+    sample.readings[at] else panic("a spell's samples have every reading")
   })
 
   settling.window_starts(values, channel.tolerance, point.slack_on(channel))
-    .map(start => Size(visit.start + start))
+    .map(start => Size(spell.start + start))
 }

@@ -8,7 +8,7 @@ fn found_in(take runs: List<Run>, slack: Slack = 1) -> List<(Int, Int, Int)> {
     .map(it => (Int(it.run), Int(it.start), Int(it.end)))
 }
 
-test "the settling at the start of a visit is left out" {
+test "the settling at the start of a spell is left out" {
   expect found_in([run("1", dwell(0, 2, [80, 95, 100, 101, 99, 100]))]) == [(0, 2, 6)]
 }
 
@@ -16,7 +16,7 @@ test "of two stretches that tie, the later is taken" {
   expect found_in([run("1", dwell(0, 2, [10, 10, 20, 20]))]) == [(0, 2, 4)]
 }
 
-test "each visit gives a stretch" {
+test "each spell gives a stretch" {
   sweep = dwell(0, 2, [10, 10]) + dwell(2, 4, [20, 20]) + dwell(4, 2, [10, 10, 10])
   expect found_in([run("1", sweep)]) == [(0, 0, 2), (0, 4, 7)]
 }

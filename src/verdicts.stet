@@ -78,7 +78,7 @@ pub proof fn slack_is_its_own(a: Campaign, b: Campaign, at: Size, verdict: Verdi
   prove valid_ones_agree(a, point) == valid_ones_agree(b, point)
 }
 
-// The stretch that one of the point's visits gives, if that's long enough and had its approach.
+// The stretch that one of the point's spells gives, if that's long enough and had its approach.
 spec fn counts(campaign: Campaign, point: Point, stretch: Stretch) -> Bool {
   qualifies(campaign, point, stretch)
     and is_best(campaign, point, stretch)
@@ -194,7 +194,7 @@ pub fn judge(campaign: Campaign, at: Size) -> Verdict {
   visits = separate_visits(campaign, point, used)
   if visits < needed { return :missing(:not_repeated(visits, needed)) }
 
-  (valid, latest_doubt) = check_zeros(campaign, used)
+  (valid, latest_doubt) = keep_valid(campaign, used)
   prove are_the_valid_ones(campaign, point, valid)
   prove repeats.all_agree(campaign, point, valid) == valid_ones_agree(campaign, point)
 
@@ -215,7 +215,7 @@ pub fn judge(campaign: Campaign, at: Size) -> Verdict {
 }
 
 // Returns the stretches whose zeros held, and the fault of the latest whose zeros didn't.
-fn check_zeros(campaign: Campaign, found: [Stretch]) -> (List<Measurement>, Doubt?) {
+fn keep_valid(campaign: Campaign, found: [Stretch]) -> (List<Measurement>, Doubt?) {
   proved require are_in_order(found)
   claim are_those_that_held(campaign, found, result.0)
   claim result.1 is none | some(:bad_zeros(_, _))

@@ -136,7 +136,7 @@ test "an approach lasts through a gust, but not through a zero" {
   expect rising_verdict(runs, good_zeros + [zero(16.5, 0)]) is :accepted([_])
 }
 
-test "an approach doesn't last through a blind spell, or return after a later gust" {
+test "an approach doesn't last once its channel is blind, or return after a later gust" {
   blind = dwell(16, 99, [5, 5, 5])
   later = dwell(19, 2, [9, 9, 9]) + dwell(22, 3, [9]) + dwell(23, 2, [9, 9, 9])
   expect rising_verdict([coming_from(0, 10, 5), run("10", blind + later)])

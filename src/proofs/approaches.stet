@@ -17,7 +17,7 @@ proof fn direction_lasts(
       == was_reached(campaign, point, channel, earlier, direction)
   }
 
-  // The earlier stretch is on target, so no lead-in or blind spell crosses its start.
+  // The earlier stretch is on target, so neither a lead-in nor blindness crosses its start.
   prove every start: Size, direction: Direction {
     is_lead_in(campaign, point, channel, later, start, direction)
       == is_lead_in(campaign, point, channel, earlier, start, direction)
