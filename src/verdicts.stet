@@ -179,20 +179,16 @@ pub fn judge(campaign: Campaign, at: Size) -> Verdict {
   point = campaign.plan[at]
   found = stretches.find(campaign, point)
   long_enough = found.filter(stretch => stretch.size() >= campaign.criteria.required_samples)
-  if long_enough.is_empty() { return :missing(shortfalls.explain(campaign, point, found)) }
-
   used = approaches.keep_approached(campaign, point, long_enough)
   prove every stretch: Stretch { used.has(stretch) == counts(campaign, point, stretch) }
-  if used.is_empty() and point.approach is some(approach) {
-    return :missing(:never_approached(approach, shortfalls.survey(campaign, point).unreadable))
-  }
+  prove used.is_empty() or counts(campaign, point, used[0])
 
-  // Only an approach could have left the point with none of its stretches.
-  prove used.size > 0 and counts(campaign, point, used[0])
-
-  needed = visits_needed(campaign.plan, at)
+  // Having no visit is too few for any listing, which saves searching a long plan for earlier ones.
   visits = separate_visits(campaign, point, used)
-  if visits < needed { return :missing(:not_repeated(visits, needed)) }
+  needed = if visits == 0 { 1 } else { visits_needed(campaign.plan, at) }
+  if visits < needed {
+    return :missing(shortfalls.explain(campaign, point, found, visits, needed))
+  }
 
   (valid, latest_doubt) = keep_valid(campaign, used)
   prove are_the_valid_ones(campaign, point, valid)
