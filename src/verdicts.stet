@@ -47,6 +47,30 @@ pub spec fn is_deserved(campaign: Campaign, at: Int, verdict: Verdict) -> Bool {
   }
 }
 
+// A missing point's reason says how far it got, and a disagreement has the point's own limit.
+spec fn has_its_reason(campaign: Campaign, at: Int, verdict: Verdict) -> Bool {
+  point = campaign.plan.get(at) else return false
+  was_steady = any stretch: Stretch { qualifies(campaign, point, stretch) }
+  had_approach = any stretch: Stretch { counts(campaign, point, stretch) }
+  match verdict {
+    :missing(:not_run | :never_on_target(_) | :too_short(_, _)) => not was_steady
+    :missing(:never_approached(approach, _)) =>
+      was_steady and not had_approach and point.approach == approach
+    :missing(:not_repeated(_, _)) => had_approach and is_listed_in(campaign.plan[..at], point)
+    :doubtful(:repeats_disagree(found)) =>
+      had_approach and repeats.has_its_limit(campaign, point, found)
+    :doubtful(:bad_zeros(_, _)) | :accepted(_) => had_approach
+  }
+}
+
+spec fn is_listed_in(points: [Point], point: Point) -> Bool {
+  any other in points {
+    other.configuration == point.configuration
+      and other.targets == point.targets
+      and other.approach == point.approach
+  }
+}
+
 // What a point deserves doesn't depend on any other point's slack.
 pub proof fn slack_is_its_own(a: Campaign, b: Campaign, at: Size, verdict: Verdict) {
   require a.criteria == b.criteria, a.channels == b.channels, a.runs == b.runs, a.zeros == b.zeros
@@ -144,12 +168,16 @@ spec fn is_faultless(campaign: Campaign, point: Point) -> Bool {
 pub fn judge(campaign: Campaign, at: Size) -> Verdict {
   require at < campaign.plan.size
   spec planned = campaign.plan[at]
-  claim is_deserved(campaign, at, result)
-  claim if result is :accepted(measurements) { justify(campaign, planned, measurements) }
 
-  claim if result is :doubtful(:repeats_disagree(found)) {
-    repeats.has_its_limit(campaign, planned, found)
-  }
+  // This settles the status, the kind of doubt, and which stretches a point is accepted on.
+  claim is_deserved(campaign, at, result)
+
+  // This adds what the reason says, which `is_deserved` doesn't look at.
+  claim has_its_reason(campaign, at, result)
+
+  // The last three add no rule. Each rules out a harm in other terms, in case `is_deserved` and the
+  // code share a mistake. First, nothing is accepted that SPEC.md wouldn't trust.
+  claim if result is :accepted(measurements) { justify(campaign, planned, measurements) }
 
   // A planned repeat is never passed on the strength of an earlier listing's measurement.
   claim if result is :accepted(measurements) { measurements.size >= listing(campaign.plan, at) }
@@ -157,23 +185,6 @@ pub fn judge(campaign: Campaign, at: Size) -> Verdict {
   // No tunnel time goes on a point that was measured with nothing wrong.
   claim if listing(campaign.plan, at) == 1 and is_faultless(campaign, planned) {
     result is :accepted(_)
-  }
-
-  // A point is missing just when it has no stretch, or none with its approach, or it's a planned
-  // repeat that's still to come.
-  claim (result is :missing(shortfall)
-      and shortfall is :not_run | :never_on_target(_) | :too_short(_, _))
-    == not any stretch: Stretch { qualifies(campaign, planned, stretch) }
-  claim (result is :missing(:never_approached(_, _)))
-    == ((any stretch: Stretch { qualifies(campaign, planned, stretch) })
-      and not any stretch: Stretch { counts(campaign, planned, stretch) })
-  claim if result is :missing(:never_approached(approach, _)) { planned.approach == approach }
-  claim if result is :missing(:not_repeated(_, _)) {
-    any earlier in campaign.plan[..at] {
-      earlier.configuration == planned.configuration
-        and earlier.targets == planned.targets
-        and earlier.approach == planned.approach
-    }
   }
 
   point = campaign.plan[at]
