@@ -6,9 +6,7 @@
 import ./campaign { Campaign }
 import ./inputs { Channel, Point, Sample, allowed_units }
 import ./settling
-import ./targets {
-  Target, are_targets_of, is_on_target_ignoring_range, is_strictly_in_range, targets_of,
-}
+import ./targets { Target, is_on_target_ignoring_range, is_strictly_in_range, locate, targets_of }
 
 // The samples from `start` up to but not including `end`, in one of a campaign's runs.
 pub data Stretch { run: Size, start: Size, end: Size } where start < end
@@ -199,7 +197,7 @@ fn find_in_run(campaign: Campaign, point: Point, run: Size) -> List<Stretch> {
       continue
     }
 
-    end = end_of_spell(campaign, point, targets, samples, start)
+    end = end_of_spell(campaign, point, samples, start)
     if end == start {
       start += 1
     } else {
@@ -212,15 +210,8 @@ fn find_in_run(campaign: Campaign, point: Point, run: Size) -> List<Stretch> {
 }
 
 // Returns `start` itself if that sample isn't usable.
-fn end_of_spell(
-  campaign: Campaign,
-  point: Point,
-  targets: [Target],
-  samples: [Sample],
-  start: Size,
-) -> Size {
+fn end_of_spell(campaign: Campaign, point: Point, samples: [Sample], start: Size) -> Size {
   require start < samples.size
-  proved require are_targets_of(targets, point, campaign.channels)
   claim start <= result <= samples.size
   claim is_unbroken_spell(campaign, point, samples, start, result)
   claim result == samples.size
@@ -229,7 +220,7 @@ fn end_of_spell(
       and samples[result].time - samples[result - 1].time > campaign.criteria.max_gap
 
   var end = start
-  while end < samples.size and is_usable(samples[end], targets, campaign.channels) {
+  while end < samples.size and is_usable(samples[end], point, campaign.channels) {
     if end > start and samples[end].time - samples[end - 1].time > campaign.criteria.max_gap {
       break
     }
@@ -240,18 +231,16 @@ fn end_of_spell(
   end
 }
 
-fn is_usable(sample: Sample, targets: [Target], channels: [Channel]) -> Bool {
-  claim every point: Point {
-    if are_targets_of(targets, point, channels) {
-      result == is_in_tolerance(sample, point, channels)
-    }
-  }
+fn is_usable(sample: Sample, point: Point, channels: [Channel]) -> Bool {
+  claim result == is_in_tolerance(sample, point, channels)
 
   for at, channel in channels {
     if not is_strictly_in_range(sample.readings[at], channel) { return false }
+    value = point.targets[at] else continue
+    if locate(sample, Target { channel: at, value }, channels) != :on_target { return false }
   }
 
-  is_on_target_ignoring_range(sample, targets, channels)
+  true
 }
 
 // Returns the longest part of a spell in which every channel is settled. Of two that tie, it takes
