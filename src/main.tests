@@ -9,6 +9,7 @@ const example_zeros: Str = embed "../example/zeros.csv"
 const example_samples: Str = embed "../example/samples.csv"
 const example_report: Str = embed "../example/report.txt"
 
+// The tunnel in example/, which has a speed, an angle, a lift and a drag.
 fn with_example(scene: fn()) {
   scenarios.run(
     main,
@@ -23,13 +24,47 @@ fn with_example(scene: fn()) {
   )
 }
 
+const channels_header = "channel,role,low,high,tolerance,drift_limit,repeat_limit\n"
+
+const channels_with_speed =
+  "{channels_header}speed,set,0,80,0.2,,\nalpha,set,-20,25,0.05,,\nlift,measured,-500,500,1,0.5,2\n"
+
+// A tunnel with only an angle and a lift, whose one point is steady between zeros that hold.
+fn with_small_tunnel(scene: fn()) {
+  scenarios.run(
+    main,
+    autostart: false,
+    files: [
+      ("channels", "{channels_header}alpha,set,-20,25,0.05,,\nlift,measured,-500,500,1,0.5,2\n"),
+      ("plan", "point,configuration,alpha\nP1,clean,4\n"),
+      ("zeros", "time,configuration,lift\n0,,0\n100,,0\n"),
+      ("samples", small_log("1,clean,10,4,100\n1,clean,11,4,100\n")),
+    ],
+    scene,
+  )
+}
+
+fn small_log(rows: Str) -> Text { "run,configuration,time,alpha,lift\n{rows}" }
+
 const files = "--channels channels --plan plan --zeros zeros"
+const short_stretches = "--required-samples 2 --max-gap 1.5"
 
 fn tunnel(
   sample_files: Str,
   criteria: Str = "--required-samples 5 --max-gap 1.5",
 ) -> CommandResult {
   run_command("{files} {criteria} {sample_files}")
+}
+
+// Judges a plan on these files of samples, with the channels and zeros that are already there.
+fn judge_logs(plan: Str, logs: [Text], criteria: Str = short_stretches) -> CommandResult {
+  write_file("plan", plan)
+  for at, text in logs { write_file("log{at}", text) }
+  tunnel(List.filled_by(logs.size, at => "log{at}").join(" "), criteria)
+}
+
+fn judge_log(plan: Str, samples: Str, criteria: Str = short_stretches) -> CommandResult {
+  judge_logs("{plan}\n", ["{samples}\n"], criteria)
 }
 
 // Plans only the point P, and records it as steady at these times, between zeros that hold.
@@ -47,7 +82,7 @@ fn first_verdict(outcome: CommandResult) -> (Int, Text) {
   (outcome.exit_code, outcome.stdout.lines()[1].words().list()[2..].join(" "))
 }
 
-fn refusal(message: Str) -> CommandResult {
+fn refused_with(message: Str) -> CommandResult {
   CommandResult { exit_code: 2, stderr: "tunnel: {message}\n" }
 }
 
@@ -153,7 +188,8 @@ test "an option that's given twice is refused" with scenarios {
       ("--required-samples", "1"),
       ("--max-gap", "9"),
     )
-    expect tunnel("{option} {value} samples") == refusal("{option} was given twice (see --help)")
+    expect tunnel("{option} {value} samples")
+      == refused_with("{option} was given twice (see --help)")
   })
 }
 
@@ -173,37 +209,17 @@ test "a zero with blank cells still counts" with scenarios {
 
 test "input that can't be used is refused, with no report" with scenarios {
   with_example(() => {
-    expect tunnel("absent") == refusal("absent: no such file or folder")
-    expect tunnel("plan") == refusal("plan: line 1: there's no column named run")
+    expect tunnel("absent") == refused_with("absent: no such file or folder")
+    expect tunnel("plan") == refused_with("plan: line 1: there's no column named run")
     expect tunnel("samples samples")
-      == refusal("runs 1 and 1 overlap in time; all runs and zeros have to share one clock")
+      == refused_with("runs 1 and 1 overlap in time; all runs and zeros have to share one clock")
     expect tunnel("").exit_code == 2
 
     write_file("zeros", "time,configuration,lift,drag\n0,clean,0,0\nnoon,clean,0,0\n")
     expect tunnel("samples")
-      == refusal("zeros: line 3: time: expected a number of seconds from -1e12 to 1e12")
+      == refused_with("zeros: line 3: time: expected a number of seconds from -1e12 to 1e12")
   })
 }
-
-const channels_header = "channel,role,low,high,tolerance,drift_limit,repeat_limit\n"
-const short_stretches = "--required-samples 2 --max-gap 1.5"
-
-// A tunnel with only an angle and a lift, whose one point is steady between zeros that hold.
-fn with_small_tunnel(scene: fn()) {
-  scenarios.run(
-    main,
-    autostart: false,
-    files: [
-      ("channels", "{channels_header}alpha,set,-20,25,0.05,,\nlift,measured,-500,500,1,0.5,2\n"),
-      ("plan", "point,configuration,alpha\nP1,clean,4\n"),
-      ("zeros", "time,configuration,lift\n0,,0\n100,,0\n"),
-      ("samples", small_log("1,clean,10,4,100\n1,clean,11,4,100\n")),
-    ],
-    scene,
-  )
-}
-
-fn small_log(rows: Str) -> Text { "run,configuration,time,alpha,lift\n{rows}" }
 
 test "zeros from a saturated balance don't pass as steady" with scenarios {
   with_small_tunnel(() => {
@@ -378,15 +394,6 @@ test "warnings come by kind, and configurations by time, before the repeats" wit
   })
 }
 
-const channels_with_speed =
-  "{channels_header}speed,set,0,80,0.2,,\nalpha,set,-20,25,0.05,,\nlift,measured,-500,500,1,0.5,2\n"
-
-fn judge_sweep(plan: Str, samples: Str, criteria: Str = short_stretches) -> CommandResult {
-  write_file("plan", "{plan}\n")
-  write_file("samples", "{samples}\n")
-  tunnel("samples", criteria)
-}
-
 test "an overshoot or a gust changes no approach, and a run starts with none" with scenarios {
   with_small_tunnel(() => {
     plan = """
@@ -426,7 +433,7 @@ test "an overshoot or a gust changes no approach, and a run starts with none" wi
         U20  alpha 20 rising   missing
 
       """
-    expect judge_sweep(plan, samples) == CommandResult { exit_code: 1, stdout }
+    expect judge_log(plan, samples) == CommandResult { exit_code: 1, stdout }
   })
 }
 
@@ -467,7 +474,7 @@ test "only a channel's own good readings show its approach" with scenarios {
         S2  speed 30 falling, alpha 12  missing
 
       """
-    expect judge_sweep(plan, samples) == CommandResult { exit_code: 1, stdout }
+    expect judge_log(plan, samples) == CommandResult { exit_code: 1, stdout }
   })
 }
 
@@ -501,7 +508,7 @@ test "a point that came down from beyond the range isn't accepted as rising" wit
         D12  alpha 12 falling  missing
 
       """
-    expect judge_sweep("{both_ways}\nP12,clean,12,", samples)
+    expect judge_log("{both_ways}\nP12,clean,12,", samples)
       == CommandResult { exit_code: 1, stdout }
   })
 }
@@ -532,7 +539,7 @@ test "a short dropout changes no approach, and a lead-in after a long one counts
       Nothing to repeat.
 
       """
-    expect judge_sweep(both_ways, samples) == CommandResult { exit_code: 0, stdout }
+    expect judge_log(both_ways, samples) == CommandResult { exit_code: 0, stdout }
   })
 }
 
@@ -561,7 +568,7 @@ test "a disagreement gives no approach to a stretch whose channel was blind" wit
         P  alpha 12  doubtful
 
       """
-    expect judge_sweep("point,configuration,alpha\nP,clean,12", samples)
+    expect judge_log("point,configuration,alpha\nP,clean,12", samples)
       == CommandResult { exit_code: 1, stdout }
   })
 }
@@ -569,10 +576,7 @@ test "a disagreement gives no approach to a stretch whose channel was blind" wit
 test "a missing point names a set channel that was blind where it may have been on target"
     with scenarios {
   with_small_tunnel(() => {
-    write_file(
-      "channels",
-      "{channels_header}speed,set,0,80,0.3,,\nalpha,set,-20,25,0.05,,\nlift,measured,-500,500,1,0.5,2\n",
-    )
+    write_file("channels", channels_with_speed)
     plan = """
       point,configuration,speed,alpha
       A,clean,30,4
@@ -601,7 +605,7 @@ test "a missing point names a set channel that was blind where it may have been 
         C  speed 45, alpha 4   missing
 
       """
-    expect judge_sweep(plan, samples) == CommandResult { exit_code: 1, stdout }
+    expect judge_log(plan, samples) == CommandResult { exit_code: 1, stdout }
   })
 }
 
@@ -630,7 +634,7 @@ test "a point that lacks its approach names a channel that was out of range on t
         U12  alpha 12 rising  missing
 
       """
-    expect judge_sweep(both_ways, samples) == CommandResult { exit_code: 1, stdout }
+    expect judge_log(both_ways, samples) == CommandResult { exit_code: 1, stdout }
   })
 }
 
@@ -669,7 +673,7 @@ test "a zero resets the approach" with scenarios {
         U8   alpha 8 rising    doubtful
 
       """
-    expect judge_sweep(plan, samples) == CommandResult { exit_code: 1, stdout }
+    expect judge_log(plan, samples) == CommandResult { exit_code: 1, stdout }
   })
 }
 
@@ -709,7 +713,7 @@ test "each approach has its own repeats" with scenarios {
         D2  alpha 12 falling  missing
 
       """
-    expect judge_sweep(plan, samples) == CommandResult { exit_code: 1, stdout }
+    expect judge_log(plan, samples) == CommandResult { exit_code: 1, stdout }
   })
 }
 
@@ -749,7 +753,7 @@ test "a sweep both ways serves each approach, and a point with none is told why 
         P12  alpha 12  doubtful
 
       """
-    expect judge_sweep(plan, samples) == CommandResult { exit_code: 1, stdout }
+    expect judge_log(plan, samples) == CommandResult { exit_code: 1, stdout }
   })
 }
 
@@ -787,7 +791,7 @@ test "repeats with one approach may have been opposite on another channel" with 
         P1  speed 30, alpha 12 rising  doubtful
 
       """
-    expect judge_sweep(plan, samples) == CommandResult { exit_code: 1, stdout }
+    expect judge_log(plan, samples) == CommandResult { exit_code: 1, stdout }
   })
 }
 
@@ -795,8 +799,8 @@ test "an approach on a measured channel, or in no known direction, is refused" w
   with_small_tunnel(() => {
     cell = each("lift rising", "alpha up")
     samples = small_log("1,clean,10,8,160\n1,clean,11,8,160\n1,clean,12,12,240\n1,clean,13,12,240")
-    expect judge_sweep("point,configuration,alpha,approach\nU12,clean,12,{cell}", samples)
-      == refusal(
+    expect judge_log("point,configuration,alpha,approach\nU12,clean,12,{cell}", samples)
+      == refused_with(
         "plan: line 2: approach: expected a set channel's name, a space, and rising or falling"
       )
   })
@@ -840,7 +844,7 @@ test "slack lets a shaking lift settle, up to its own limit" with scenarios {
         P18  alpha 18  missing
 
       """
-    expect judge_sweep(plan, samples, "--required-samples 3 --max-gap 1.5")
+    expect judge_log(plan, samples, "--required-samples 3 --max-gap 1.5")
       == CommandResult { exit_code: 1, stdout }
   })
 }
@@ -874,7 +878,7 @@ test "slack lets repeats be further apart, and a reason quotes the wider limit" 
         P18  alpha 18  doubtful
 
       """
-    expect judge_sweep(plan, samples) == CommandResult { exit_code: 1, stdout }
+    expect judge_log(plan, samples) == CommandResult { exit_code: 1, stdout }
   })
 }
 
@@ -915,7 +919,7 @@ test "slack changes no range, and nothing about a set channel" with scenarios {
         P18  alpha 18  doubtful
 
       """
-    expect judge_sweep(plan, samples) == CommandResult { exit_code: 1, stdout }
+    expect judge_log(plan, samples) == CommandResult { exit_code: 1, stdout }
   })
 }
 
@@ -953,15 +957,15 @@ test "each listing of an approach is judged with its own slack" with scenarios {
         D1  alpha 16 falling  missing
 
       """
-    expect judge_sweep(plan, samples) == CommandResult { exit_code: 1, stdout }
+    expect judge_log(plan, samples) == CommandResult { exit_code: 1, stdout }
   })
 }
 
 test "a slack that isn't a whole number from 1 to 100 is refused" with scenarios {
   with_small_tunnel(() => {
     plan = "point,configuration,alpha,slack\nP16,clean,16,{each("0", "2.5", "101")}"
-    expect judge_sweep(plan, small_log("1,clean,10,16,200\n1,clean,11,16,200"))
-      == refusal("plan: line 2: slack: expected a whole number from 1 to 100, or a blank")
+    expect judge_log(plan, small_log("1,clean,10,16,200\n1,clean,11,16,200"))
+      == refused_with("plan: line 2: slack: expected a whole number from 1 to 100, or a blank")
   })
 }
 
@@ -972,8 +976,8 @@ test "a channel can't be named slack" with scenarios {
       "{channels_header}alpha,set,-20,25,0.05,,\nlift,measured,-500,500,1,0.5,2\nslack,measured,0,10,1,,\n",
     )
     samples = "run,configuration,time,alpha,lift,slack\n1,clean,10,16,200,1\n1,clean,11,16,200,1"
-    expect judge_sweep("point,configuration,alpha\nP16,clean,16", samples)
-      == refusal("channels: line 4: channel: slack is the name of another column")
+    expect judge_log("point,configuration,alpha\nP16,clean,16", samples)
+      == refused_with("channels: line 4: channel: slack is the name of another column")
   })
 }
 
@@ -1029,8 +1033,9 @@ test "ditto marks don't swallow a zero or a point" with scenarios {
       """
     (file, text, column) = each(("zeros", zeros, "note"), ("plan", plan, "remark"))
     write_file(file, text)
-    expect tunnel("samples", short_stretches)
-      == refusal("{file}: line 3: {column}: can't run over more than one line; check its quotes")
+    expect tunnel("samples", short_stretches) == refused_with(
+      "{file}: line 3: {column}: can't run over more than one line; check its quotes"
+    )
   })
 }
 
@@ -1067,10 +1072,8 @@ test "a stretch may reach each limit exactly, and the later wins a tie" with sce
         P6  alpha 6  missing
 
       """
-    write_file("plan", plan)
-    write_file("late", samples)
-    write_file("early", small_log("1,clean,10,4.05,99\n1,clean,11,3.95,101\n"))
-    expect tunnel("late early", "--required-samples 3 --max-gap 1.5")
+    earlier = small_log("1,clean,10,4.05,99\n1,clean,11,3.95,101\n")
+    expect judge_logs(plan, [samples, earlier], "--required-samples 3 --max-gap 1.5")
       == CommandResult { exit_code: 1, stdout }
   })
 }
@@ -1121,7 +1124,7 @@ test "a stretch needs a zero of its configuration on each side, and none inside"
         C8  alpha 8  doubtful
 
       """
-    expect judge_sweep(plan, samples) == CommandResult { exit_code: 1, stdout }
+    expect judge_log(plan, samples) == CommandResult { exit_code: 1, stdout }
   })
 }
 
@@ -1160,7 +1163,7 @@ test "drift spoils only what's between those zeros, and repeats allow for a zero
         P16  alpha 16  doubtful
 
       """
-    expect judge_sweep(plan, samples) == CommandResult { exit_code: 1, stdout }
+    expect judge_log(plan, samples) == CommandResult { exit_code: 1, stdout }
   })
 }
 
@@ -1196,7 +1199,7 @@ test "an off-target sample or a new run breaks the row that names a blind channe
         C  speed 60, alpha 4  missing
 
       """
-    expect judge_sweep(plan, samples) == CommandResult { exit_code: 1, stdout }
+    expect judge_log(plan, samples) == CommandResult { exit_code: 1, stdout }
   })
 }
 
@@ -1230,7 +1233,7 @@ test "a reading at or beyond an end of the range can be on target, but is never 
         B  alpha -20  missing
 
       """
-    expect judge_sweep(plan, samples) == CommandResult { exit_code: 1, stdout }
+    expect judge_log(plan, samples) == CommandResult { exit_code: 1, stdout }
   })
 }
 
@@ -1272,7 +1275,7 @@ test "stopping the wind makes a second visit, but a lost reading and a gust don'
         B2  speed 30, alpha 8  missing
 
       """
-    expect judge_sweep(plan, samples) == CommandResult { exit_code: 1, stdout }
+    expect judge_log(plan, samples) == CommandResult { exit_code: 1, stdout }
   })
 }
 
@@ -1280,24 +1283,19 @@ test "runs that share a time are refused, even in different files" with scenario
   with_small_tunnel(() => {
     write_file("more", small_log("2,clean,11,4,100\n2,clean,12,4,100\n"))
     expect tunnel("samples more", short_stretches)
-      == refusal("runs 1 and 2 overlap in time; all runs and zeros have to share one clock")
+      == refused_with("runs 1 and 2 overlap in time; all runs and zeros have to share one clock")
   })
-}
-
-fn judge_files(given: naming.Files) -> CommandResult {
-  write_file("plan", given.plan)
-  for at, text in given.samples { write_file("log{at}", text) }
-  tunnel(List.filled_by(given.samples.size, at => "log{at}").join(" "), short_stretches)
 }
 
 test "unused names add just their warnings to the report" (names: Names) with scenarios {
   with_small_tunnel(() => {
-    tidy = judge_files(names.files(is_tidy: true))
+    tidy = judge_logs(names.plan_file(is_tidy: true), names.logs(is_tidy: true))
     expect tidy.stderr.is_empty() and not tidy.stdout.contains("Warning")
 
     block = if names.warnings().is_empty() { "" } else { "\n{names.warnings().join("")}" }
     stdout = tidy.stdout.replace(" missing.\n", " missing.\n{block}")
-    expect judge_files(names.files(is_tidy: false)) == CommandResult { ..tidy, stdout }
+    expect judge_logs(names.plan_file(is_tidy: false), names.logs(is_tidy: false))
+      == CommandResult { ..tidy, stdout }
   })
 }
 
@@ -1313,11 +1311,8 @@ test "the report on a busy campaign matches the model's" (seed: Int) with scenar
   given = world.files()
   with_example(() => {
     write_file("channels", given.channels)
-    write_file("plan", given.plan)
     write_file("zeros", given.zeros)
-    for at, text in given.samples { write_file("log{at}", text) }
-
-    outcome = tunnel(List.filled_by(given.samples.size, at => "log{at}").join(" "), world.options())
+    outcome = judge_logs(given.plan, given.samples, world.options())
     expect outcome.exit_code == 1 and outcome.stderr.is_empty()
     expect outcome.stdout.lines().filter(line => not line.is_empty()).map(without_reason)
       == world.report()

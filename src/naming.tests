@@ -71,11 +71,8 @@ pub fn Names.warnings(self) -> List<Text> {
   lines
 }
 
-// A log for each run, the latest first.
-pub data Files { plan: Text, samples: List<Text> }
-
-// With `is_tidy`, all that calls for a warning is left out.
-pub fn Names.files(self, is_tidy: Bool) -> Files {
+// With `is_tidy`, this and the logs leave out all that calls for a warning.
+pub fn Names.plan_file(self, is_tidy: Bool) -> Text {
   columns = once_each(@columns).filter(column => not (is_tidy and column.is_stray))
   var plan = "{columns.map(column => "{column.heading},").join("")}point,configuration,alpha\n"
   for at, point in @plan {
@@ -88,6 +85,11 @@ pub fn Names.files(self, is_tidy: Bool) -> Files {
     plan.add("P{at},{point.configuration.text},{at}\n")
   }
 
+  plan
+}
+
+// A log for each run, the latest first.
+pub fn Names.logs(self, is_tidy: Bool) -> List<Text> {
   // The lift creeps from run to run, so that ignoring one can settle a disagreement.
   var samples: List<Text> = [""]
   for at, run in @runs {
@@ -99,8 +101,5 @@ pub fn Names.files(self, is_tidy: Bool) -> Files {
     samples.push(rows.join(""))
   }
 
-  Files {
-    plan,
-    samples: samples.reversed().map(rows => "run,configuration,time,alpha,lift\n{rows}"),
-  }
+  samples.reversed().map(rows => "run,configuration,time,alpha,lift\n{rows}")
 }
