@@ -1,7 +1,6 @@
 // These tests run the real main on a simulated machine.
 import server/scenarios { CommandResult, run_command, write_file }
 import ./model { World }
-import ./naming { Names }
 
 const example_channels: Str = embed "../example/channels.csv"
 const example_plan: Str = embed "../example/plan.csv"
@@ -10,7 +9,7 @@ const example_samples: Str = embed "../example/samples.csv"
 const example_report: Str = embed "../example/report.txt"
 
 // The tunnel in example/, which has a speed, an angle, a lift and a drag.
-fn with_example(scene: fn()) {
+pub fn with_example(scene: fn()) {
   scenarios.run(
     main,
     autostart: false,
@@ -24,13 +23,13 @@ fn with_example(scene: fn()) {
   )
 }
 
-const channels_header = "channel,role,low,high,tolerance,drift_limit,repeat_limit\n"
+pub const channels_header = "channel,role,low,high,tolerance,drift_limit,repeat_limit\n"
 
 const channels_with_speed =
   "{channels_header}speed,set,0,80,0.2,,\nalpha,set,-20,25,0.05,,\nlift,measured,-500,500,1,0.5,2\n"
 
 // A tunnel with only an angle and a lift, whose one point is steady between zeros that hold.
-fn with_small_tunnel(scene: fn()) {
+pub fn with_small_tunnel(scene: fn()) {
   scenarios.run(
     main,
     autostart: false,
@@ -44,12 +43,12 @@ fn with_small_tunnel(scene: fn()) {
   )
 }
 
-fn small_log(rows: Str) -> Text { "run,configuration,time,alpha,lift\n{rows}" }
+pub fn small_log(rows: Str) -> Text { "run,configuration,time,alpha,lift\n{rows}" }
 
 const files = "--channels channels --plan plan --zeros zeros"
-const short_stretches = "--required-samples 2 --max-gap 1.5"
+pub const short_stretches = "--required-samples 2 --max-gap 1.5"
 
-fn tunnel(
+pub fn tunnel(
   sample_files: Str,
   criteria: Str = "--required-samples 5 --max-gap 1.5",
 ) -> CommandResult {
@@ -57,33 +56,29 @@ fn tunnel(
 }
 
 // Judges a plan on these files of samples, with the channels and zeros that are already there.
-fn judge_logs(plan: Str, logs: [Text], criteria: Str = short_stretches) -> CommandResult {
+pub fn judge_logs(plan: Str, logs: [Text], criteria: Str = short_stretches) -> CommandResult {
   write_file("plan", plan)
   for at, text in logs { write_file("log{at}", text) }
   tunnel(List.filled_by(logs.size, at => "log{at}").join(" "), criteria)
 }
 
-fn judge_log(plan: Str, samples: Str, criteria: Str = short_stretches) -> CommandResult {
+pub fn judge_log(plan: Str, samples: Str, criteria: Str = short_stretches) -> CommandResult {
   judge_logs("{plan}\n", ["{samples}\n"], criteria)
 }
 
 // Plans only the point P, and records it as steady at these times, between zeros that hold.
-fn record_one_point(times: [Str]) {
+pub fn record_one_point(times: [Str]) {
   write_file("plan", "point,configuration,speed,alpha\nP,clean,30,0\n")
   write_zeros("0,clean,0,0\n99,clean,0,0\n")
   rows = times.map(time => "1,clean,{time},30,0,5,1\n").join("")
   write_file("samples", "run,configuration,time,speed,alpha,lift,drag\n{rows}")
 }
 
-fn write_zeros(rows: Str) { write_file("zeros", "time,configuration,lift,drag\n{rows}") }
+pub fn write_zeros(rows: Str) { write_file("zeros", "time,configuration,lift,drag\n{rows}") }
 
 // The exit code, and the first point's status and details.
 fn first_verdict(outcome: CommandResult) -> (Int, Text) {
   (outcome.exit_code, outcome.stdout.lines()[1].words().list()[2..].join(" "))
-}
-
-fn refused_with(message: Str) -> CommandResult {
-  CommandResult { exit_code: 2, stderr: "tunnel: {message}\n" }
 }
 
 test "the example has points to repeat" with scenarios {
@@ -160,39 +155,6 @@ test "a stretch needs --required-samples" with scenarios {
   })
 }
 
-test "criteria that are left out or make no sense are refused" with scenarios {
-  with_example(() => {
-    (criteria, at_fault) = each(
-      ("--required-samples 5", "--max-gap"),
-      ("--max-gap 1.5", "--required-samples"),
-      ("--required-samples 0 --max-gap 1.5", "--required-samples"),
-      ("--required-samples 5 --max-gap 0", "--max-gap"),
-      ("--required-samples 5 --max-gap 1.4999999", "--max-gap"),
-    )
-    outcome = tunnel("samples", criteria)
-    expect outcome.exit_code == 2 and outcome.stdout.is_empty()
-    expect outcome.stderr.lines()[0].contains(at_fault)
-  })
-}
-
-// The first file of zeros shows a drift, which would go unseen if the second took its place.
-test "an option that's given twice is refused" with scenarios {
-  with_example(() => {
-    record_one_point(["10", "11", "12", "13", "14"])
-    write_zeros("20,clean,9,0\n")
-    write_file("more", "time,configuration,lift,drag\n0,clean,0,0\n99,clean,0,0\n")
-    (option, value) = each(
-      ("--zeros", "more"),
-      ("--plan", "plan"),
-      ("--channels", "channels"),
-      ("--required-samples", "1"),
-      ("--max-gap", "9"),
-    )
-    expect tunnel("{option} {value} samples")
-      == refused_with("{option} was given twice (see --help)")
-  })
-}
-
 // In each case the first and the last zero agree, so losing the one between would accept the point.
 test "a zero with blank cells still counts" with scenarios {
   with_example(() => {
@@ -204,20 +166,6 @@ test "a zero with blank cells still counts" with scenarios {
     )
     write_zeros("0,clean,0,0\n{zero}\n99,clean,0,0\n")
     expect first_verdict(tunnel("samples")) == (1, "doubtful run 1, 10 s to 14 s: {fault}")
-  })
-}
-
-test "input that can't be used is refused, with no report" with scenarios {
-  with_example(() => {
-    expect tunnel("absent") == refused_with("absent: no such file or folder")
-    expect tunnel("plan") == refused_with("plan: line 1: there's no column named run")
-    expect tunnel("samples samples")
-      == refused_with("runs 1 and 1 overlap in time; all runs and zeros have to share one clock")
-    expect tunnel("").exit_code == 2
-
-    write_file("zeros", "time,configuration,lift,drag\n0,clean,0,0\nnoon,clean,0,0\n")
-    expect tunnel("samples")
-      == refused_with("zeros: line 3: time: expected a number of seconds from -1e12 to 1e12")
   })
 }
 
@@ -283,114 +231,6 @@ test "a zero may be at an end that's 0, or at any end with no drift limit" with 
 
       """
     expect tunnel("samples", short_stretches) == CommandResult { exit_code: 0, stdout }
-  })
-}
-
-test "a run in a mistyped configuration is warned of" with scenarios {
-  with_small_tunnel(() => {
-    write_file(
-      "samples",
-      small_log("1,clean,10,4,100\n1,clean,11,4,100\n2,Clean,20,4,150\n2,Clean,21,4,150\n"),
-    )
-    stdout = """
-      Point  Configuration  Status    Details
-      P1     clean          accepted  run 1, 10 s to 11 s, 2 samples
-
-      1 accepted, 0 doubtful, 0 missing.
-
-      Warning: no point is in configuration Clean.
-
-      Nothing to repeat.
-
-      """
-    expect tunnel("samples", short_stretches) == CommandResult { exit_code: 0, stdout }
-  })
-}
-
-test "the plan's unused columns are warned of, and no other file's" with scenarios {
-  with_small_tunnel(() => {
-    write_file("plan", "point,configuration,Ignore_runs,alpha,lift,beta,\nP1,clean,1,4,,,\n")
-    write_file("zeros", "time,configuration,lift,by\n0,,0,day\n100,,0,day\n200,gear,0,night\n")
-    write_file(
-      "samples",
-      "run,configuration,time,alpha,lift,heat\n1,clean,10,4,100,20\n1,clean,11,4,100,20\n",
-    )
-    stdout = """
-      Point  Configuration  Status    Details
-      P1     clean          accepted  run 1, 10 s to 11 s, 2 samples
-
-      1 accepted, 0 doubtful, 0 missing.
-
-      Warning: the plan's column Ignore_runs isn't used.
-      Warning: the plan's column beta isn't used.
-
-      Nothing to repeat.
-
-      """
-    expect tunnel("samples", short_stretches) == CommandResult { exit_code: 0, stdout }
-  })
-}
-
-test "an ignored run that the point's configuration doesn't have is warned of" with scenarios {
-  with_small_tunnel(() => {
-    write_file(
-      "plan",
-      "point,configuration,alpha,ignore_runs\nP1,clean,4,3;2;01;3\nP2,flaps,4,\"1,3\"\n",
-    )
-    write_file(
-      "samples",
-      small_log("1,clean,10,4,100\n1,clean,11,4,100\n2,clean,20,4,150\n2,clean,21,4,150\n")
-        + "3,flaps,30,4,170\n3,flaps,31,4,170\n",
-    )
-    stdout = """
-      Point  Configuration  Status    Details
-      P1     clean          accepted  run 1, 10 s to 11 s, 2 samples
-      P2     flaps          accepted  run 3, 30 s to 31 s, 2 samples
-
-      2 accepted, 0 doubtful, 0 missing.
-
-      Warning: P1 ignores run 3, but clean has no such run.
-      Warning: P1 ignores run 01, but clean has no such run.
-      Warning: P2 ignores run 1,3, but flaps has no such run.
-
-      Nothing to repeat.
-
-      """
-    expect tunnel("samples", short_stretches) == CommandResult { exit_code: 0, stdout }
-  })
-}
-
-test "warnings come by kind, and configurations by time, before the repeats" with scenarios {
-  with_small_tunnel(() => {
-    write_file(
-      "plan",
-      "point,configuration,alpha,ignore_runs,note\nP1,clean,4,,first\nP2,flaps,8,9,\n",
-    )
-    write_file(
-      "late",
-      small_log("3,Flaps,30,8,170\n3,Flaps,31,8,170\n4,gear,40,4,90\n4,gear,41,4,90\n"),
-    )
-    write_file(
-      "early",
-      small_log("1,clean,10,4,100\n1,clean,11,4,100\n2,gear,20,4,90\n2,gear,21,4,90\n"),
-    )
-    stdout = """
-      Point  Configuration  Status    Details
-      P1     clean          accepted  run 1, 10 s to 11 s, 2 samples
-      P2     flaps          missing   no run to use in this configuration
-
-      1 accepted, 0 doubtful, 1 missing.
-
-      Warning: the plan's column note isn't used.
-      Warning: no point is in configuration gear.
-      Warning: no point is in configuration Flaps.
-      Warning: P2 ignores run 9, but flaps has no such run.
-
-      Repeat in flaps:
-        P2  alpha 8  missing
-
-      """
-    expect tunnel("late early", short_stretches) == CommandResult { exit_code: 1, stdout }
   })
 }
 
@@ -795,17 +635,6 @@ test "repeats with one approach may have been opposite on another channel" with 
   })
 }
 
-test "an approach on a measured channel, or in no known direction, is refused" with scenarios {
-  with_small_tunnel(() => {
-    cell = each("lift rising", "alpha up")
-    samples = small_log("1,clean,10,8,160\n1,clean,11,8,160\n1,clean,12,12,240\n1,clean,13,12,240")
-    expect judge_log("point,configuration,alpha,approach\nU12,clean,12,{cell}", samples)
-      == refused_with(
-        "plan: line 2: approach: expected a set channel's name, a space, and rising or falling"
-      )
-  })
-}
-
 test "slack lets a shaking lift settle, up to its own limit" with scenarios {
   with_small_tunnel(() => {
     plan = """
@@ -961,26 +790,6 @@ test "each listing of an approach is judged with its own slack" with scenarios {
   })
 }
 
-test "a slack that isn't a whole number from 1 to 100 is refused" with scenarios {
-  with_small_tunnel(() => {
-    plan = "point,configuration,alpha,slack\nP16,clean,16,{each("0", "2.5", "101")}"
-    expect judge_log(plan, small_log("1,clean,10,16,200\n1,clean,11,16,200"))
-      == refused_with("plan: line 2: slack: expected a whole number from 1 to 100, or a blank")
-  })
-}
-
-test "a channel can't be named slack" with scenarios {
-  with_small_tunnel(() => {
-    write_file(
-      "channels",
-      "{channels_header}alpha,set,-20,25,0.05,,\nlift,measured,-500,500,1,0.5,2\nslack,measured,0,10,1,,\n",
-    )
-    samples = "run,configuration,time,alpha,lift,slack\n1,clean,10,16,200,1\n1,clean,11,16,200,1"
-    expect judge_log("point,configuration,alpha\nP16,clean,16", samples)
-      == refused_with("channels: line 4: channel: slack is the name of another column")
-  })
-}
-
 test "slacks that are all blank or 1 change nothing" with scenarios {
   with_example(() => {
     (first, rest) = (each("", "1"), each("", "1", "1.0"))
@@ -989,53 +798,6 @@ test "slacks that are all blank or 1 change nothing" with scenarios {
     rows = (lines[2..] + [past_the_end[..]]).map(line => "{line},{rest}\n")
     write_file("plan", "{lines[0]},slack\n{lines[1]},{first}\n{rows.join("")}")
     expect tunnel("samples") == CommandResult { exit_code: 1, stdout: example_report }
-  })
-}
-
-test "a column that isn't used doesn't get a file refused" with scenarios {
-  with_small_tunnel(() => {
-    zeros = """
-      time,configuration,alpha,lift,"Notes
-      (optional)"
-      0,,n/a,0,"cold, 3"" strip"
-      100,,n/a,0,
-      """
-    samples = "run,configuration,time,alpha,lift, , \n1,clean,10,4,100,,\n1,clean,11,4,100,,\n"
-    stdout = """
-      Point  Configuration  Status    Details
-      P1     clean          accepted  run 1, 10 s to 11 s, 2 samples
-
-      1 accepted, 0 doubtful, 0 missing.
-
-      Nothing to repeat.
-
-      """
-    (file, text) = each(("zeros", zeros), ("samples", samples))
-    write_file(file, text)
-    expect tunnel("samples", short_stretches) == CommandResult { exit_code: 0, stdout }
-  })
-}
-
-test "ditto marks don't swallow a zero or a point" with scenarios {
-  with_small_tunnel(() => {
-    zeros = """
-      time,configuration,lift,note
-      0,,0,cold
-      20,,0,"
-      50,,0.9,"
-      100,,0,ok
-      """
-    plan = """
-      point,configuration,alpha,remark
-      P8,clean,8,tufts
-      P4,clean,4,"
-      P16,clean,16,"
-      """
-    (file, text, column) = each(("zeros", zeros, "note"), ("plan", plan, "remark"))
-    write_file(file, text)
-    expect tunnel("samples", short_stretches) == refused_with(
-      "{file}: line 3: {column}: can't run over more than one line; check its quotes"
-    )
   })
 }
 
@@ -1276,26 +1038,6 @@ test "stopping the wind makes a second visit, but a lost reading and a gust don'
 
       """
     expect judge_log(plan, samples) == CommandResult { exit_code: 1, stdout }
-  })
-}
-
-test "runs that share a time are refused, even in different files" with scenarios {
-  with_small_tunnel(() => {
-    write_file("more", small_log("2,clean,11,4,100\n2,clean,12,4,100\n"))
-    expect tunnel("samples more", short_stretches)
-      == refused_with("runs 1 and 2 overlap in time; all runs and zeros have to share one clock")
-  })
-}
-
-test "unused names add just their warnings to the report" (names: Names) with scenarios {
-  with_small_tunnel(() => {
-    tidy = judge_logs(names.plan_file(is_tidy: true), names.logs(is_tidy: true))
-    expect tidy.stderr.is_empty() and not tidy.stdout.contains("Warning")
-
-    block = if names.warnings().is_empty() { "" } else { "\n{names.warnings().join("")}" }
-    stdout = tidy.stdout.replace(" missing.\n", " missing.\n{block}")
-    expect judge_logs(names.plan_file(is_tidy: false), names.logs(is_tidy: false))
-      == CommandResult { ..tidy, stdout }
   })
 }
 
