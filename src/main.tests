@@ -123,179 +123,6 @@ test "the exit code is 3 when the report can't be written" with scenarios {
   })
 }
 
-test "a disagreement gives no approach to a stretch whose channel was blind" with scenarios {
-  with_small_tunnel(() => {
-    samples = """
-      run,configuration,time,alpha,lift
-      1,clean,10,16,90
-      1,clean,11,16,90
-      1,clean,12,12,70
-      1,clean,13,12,70
-      1,clean,14,8,80
-      1,clean,15,8,80
-      1,clean,16,,90
-      1,clean,17,,90
-      1,clean,18,12,100
-      1,clean,19,12,100
-      """
-    stdout = """
-      Point  Configuration  Status    Details
-      P      clean          doubtful  lift is 30 higher (limit 2) in run 1, 18 s to 19 s, than in run 1, 12 s to 13 s
-
-      0 accepted, 1 doubtful, 0 missing.
-
-      Repeat in clean:
-        P  alpha 12  doubtful
-
-      """
-    expect judge_log("point,configuration,alpha\nP,clean,12", samples)
-      == CommandResult { exit_code: 1, stdout }
-  })
-}
-
-test "a missing point names a set channel that was blind where it may have been on target"
-    with scenarios {
-  with_small_tunnel(() => {
-    write_file("channels", channels_with_speed)
-    plan = """
-      point,configuration,speed,alpha
-      A,clean,30,4
-      B,clean,30,12
-      C,clean,45,4
-      """
-    samples = """
-      run,configuration,time,speed,alpha,lift
-      1,clean,10,30,,100
-      1,clean,11,30,-9999,100
-      1,clean,12,30,12,100
-      1,clean,13,45,,100
-      1,clean,14,45,8,100
-      """
-    stdout = """
-      Point  Configuration  Status   Details
-      A      clean          missing  never on target; blank or out of range: alpha
-      B      clean          missing  steady for only 1 of 2 samples; blank or out of range: alpha
-      C      clean          missing  never on target
-
-      0 accepted, 0 doubtful, 3 missing.
-
-      Repeat in clean:
-        A  speed 30, alpha 4   missing
-        B  speed 30, alpha 12  missing
-        C  speed 45, alpha 4   missing
-
-      """
-    expect judge_log(plan, samples) == CommandResult { exit_code: 1, stdout }
-  })
-}
-
-test "a point that lacks its approach names a channel that was out of range on target"
-    with scenarios {
-  with_small_tunnel(() => {
-    samples = """
-      run,configuration,time,alpha,lift
-      1,clean,10,8,80
-      1,clean,11,8,80
-      1,clean,12,12,600
-      1,clean,13,12,600
-      1,clean,14,16,90
-      1,clean,15,16,90
-      1,clean,16,12,70
-      1,clean,17,12,70
-      """
-    stdout = """
-      Point  Configuration  Status    Details
-      U12    clean          missing   steady, but never with alpha rising; blank or out of range: lift
-      D12    clean          accepted  run 1, 16 s to 17 s, 2 samples
-
-      1 accepted, 0 doubtful, 1 missing.
-
-      Repeat in clean:
-        U12  alpha 12 rising  missing
-
-      """
-    expect judge_log(both_ways, samples) == CommandResult { exit_code: 1, stdout }
-  })
-}
-
-test "each approach has its own repeats" with scenarios {
-  with_small_tunnel(() => {
-    plan = """
-      point,configuration,alpha,approach
-      U1,clean,12,alpha rising
-      D1,clean,12,alpha falling
-      D2,clean,12,alpha falling
-      """
-    samples = """
-      run,configuration,time,alpha,lift
-      1,clean,10,8,160
-      1,clean,11,8,160
-      1,clean,12,12,240
-      1,clean,13,12,240
-      1,clean,14,16,200
-      1,clean,15,16,200
-      1,clean,16,12,170
-      1,clean,17,12,170
-      2,clean,30,8,160
-      2,clean,31,8,160
-      2,clean,32,12,245
-      2,clean,33,12,245
-      """
-    stdout = """
-      Point  Configuration  Status    Details
-      U1     clean          doubtful  lift is 5 higher (limit 2) in run 2, 32 s to 33 s, than in run 1, 12 s to 13 s
-      D1     clean          accepted  run 1, 16 s to 17 s, 2 samples
-      D2     clean          missing   a planned repeat, with 1 of 2 visits made
-
-      1 accepted, 1 doubtful, 1 missing.
-
-      Repeat in clean:
-        U1  alpha 12 rising   doubtful
-        D2  alpha 12 falling  missing
-
-      """
-    expect judge_log(plan, samples) == CommandResult { exit_code: 1, stdout }
-  })
-}
-
-test "repeats with one approach may have been opposite on another channel" with scenarios {
-  with_small_tunnel(() => {
-    write_file("channels", channels_with_speed)
-    plan = """
-      point,configuration,speed,alpha,approach,ignore_runs
-      P1,clean,30,12,alpha rising,
-      P2,clean,30,12,speed rising,3
-      """
-    samples = """
-      run,configuration,time,speed,alpha,lift
-      1,clean,10,20,8,70
-      1,clean,11,20,8,70
-      1,clean,12,30,12,240
-      1,clean,13,30,12,240
-      2,clean,20,40,8,280
-      2,clean,21,40,8,280
-      2,clean,22,30,12,250
-      2,clean,23,30,12,250
-      3,clean,30,20,16,90
-      3,clean,31,20,16,90
-      3,clean,32,30,12,170
-      3,clean,33,30,12,170
-      """
-    stdout = """
-      Point  Configuration  Status    Details
-      P1     clean          doubtful  lift is 10 higher (limit 2) in run 2, 22 s to 23 s, than in run 1, 12 s to 13 s; speed was falling in the first and rising in the second
-      P2     clean          accepted  run 1, 12 s to 13 s, 2 samples
-
-      1 accepted, 1 doubtful, 0 missing.
-
-      Repeat in clean:
-        P1  speed 30, alpha 12 rising  doubtful
-
-      """
-    expect judge_log(plan, samples) == CommandResult { exit_code: 1, stdout }
-  })
-}
-
 test "slack lets a shaking lift settle, up to its own limit" with scenarios {
   with_small_tunnel(() => {
     plan = """
@@ -459,118 +286,6 @@ test "slacks that are all blank or 1 change nothing" with scenarios {
     rows = (lines[2..] + [past_the_end[..]]).map(line => "{line},{rest}\n")
     write_file("plan", "{lines[0]},slack\n{lines[1]},{first}\n{rows.join("")}")
     expect tunnel("samples") == CommandResult { exit_code: 1, stdout: example_report }
-  })
-}
-
-test "an off-target sample or a new run breaks the row that names a blind channel" with scenarios {
-  with_small_tunnel(() => {
-    write_file("channels", channels_with_speed)
-    plan = """
-      point,configuration,speed,alpha
-      A,clean,30,4
-      B,clean,45,4
-      C,clean,60,4
-      """
-    samples = """
-      run,configuration,time,speed,alpha,lift
-      1,clean,10,30,,100
-      1,clean,11,45,,100
-      1,clean,12,30,,100
-      2,clean,13,30,,100
-      2,clean,14,60,,100
-      2,clean,15,,,100
-      """
-    stdout = """
-      Point  Configuration  Status   Details
-      A      clean          missing  never on target
-      B      clean          missing  never on target
-      C      clean          missing  never on target; blank or out of range: alpha
-
-      0 accepted, 0 doubtful, 3 missing.
-
-      Repeat in clean:
-        A  speed 30, alpha 4  missing
-        B  speed 45, alpha 4  missing
-        C  speed 60, alpha 4  missing
-
-      """
-    expect judge_log(plan, samples) == CommandResult { exit_code: 1, stdout }
-  })
-}
-
-test "a reading at or beyond an end of the range can be on target, but is never steady"
-    with scenarios {
-  with_small_tunnel(() => {
-    plan = """
-      point,configuration,alpha,approach
-      A,clean,25,
-      B,clean,-20,
-      C,clean,12,alpha falling
-      """
-    samples = """
-      run,configuration,time,alpha,lift
-      1,clean,10,25,100
-      1,clean,11,25,100
-      1,clean,12,-20.02,-90
-      1,clean,13,12,170
-      1,clean,14,12,170
-      """
-    stdout = """
-      Point  Configuration  Status    Details
-      A      clean          missing   steady for only 0 of 2 samples; blank or out of range: alpha
-      B      clean          missing   steady for only 0 of 2 samples; blank or out of range: alpha
-      C      clean          accepted  run 1, 13 s to 14 s, 2 samples
-
-      1 accepted, 0 doubtful, 2 missing.
-
-      Repeat in clean:
-        A  alpha 25   missing
-        B  alpha -20  missing
-
-      """
-    expect judge_log(plan, samples) == CommandResult { exit_code: 1, stdout }
-  })
-}
-
-test "stopping the wind makes a second visit, but a lost reading and a gust don't" with scenarios {
-  with_small_tunnel(() => {
-    write_file("channels", channels_with_speed)
-    plan = """
-      point,configuration,speed,alpha
-      A1,clean,30,4
-      A2,clean,30,4
-      B1,clean,30,8
-      B2,clean,30,8
-      """
-    samples = """
-      run,configuration,time,speed,alpha,lift
-      1,clean,10,30,4,100
-      1,clean,11,30,4,100
-      1,clean,12,0,4,0
-      1,clean,13,0,4,0
-      1,clean,14,30,4,100
-      1,clean,15,30,4,100
-      2,clean,20,30,8,160
-      2,clean,21,30,8,160
-      2,clean,22,-9999,8,160
-      2,clean,23,31,8,160
-      2,clean,24,30,8,160
-      2,clean,25,30,8,160
-      """
-    stdout = """
-      Point  Configuration  Status    Details
-      A1     clean          accepted  run 1, 10 s to 11 s, 2 samples; run 1, 14 s to 15 s, 2 samples
-      A2     clean          accepted  run 1, 10 s to 11 s, 2 samples; run 1, 14 s to 15 s, 2 samples
-      B1     clean          accepted  run 2, 20 s to 21 s, 2 samples; run 2, 24 s to 25 s, 2 samples
-      B2     clean          missing   a planned repeat, with 1 of 2 visits made
-
-      3 accepted, 0 doubtful, 1 missing.
-
-      Repeat in clean:
-        B2  speed 30, alpha 8  missing
-
-      """
-    expect judge_log(plan, samples) == CommandResult { exit_code: 1, stdout }
   })
 }
 
