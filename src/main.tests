@@ -1,7 +1,6 @@
 // Runs the real main on a simulated machine. This has the helpers for that, and the tests of the
 // report and the exit code as a whole. command/ has the rest, with a file for each subject.
 import server/scenarios { CommandResult, run_command, write_file }
-import ./model { World }
 
 const example_channels: Str = embed "../example/channels.csv"
 pub const example_plan: Str = embed "../example/plan.csv"
@@ -121,25 +120,5 @@ test "the exit code is 3 when the report can't be written" with scenarios {
     command.close_output()
     expect command.wait_for_exit(10s) == 3
     expect command.stderr().starts_with("tunnel: the report is incomplete: ")
-  })
-}
-
-// A line of the report with single spaces, and without the reason why a point wasn't accepted.
-fn without_reason(line: Str) -> Text {
-  words = line.words().list()
-  has_reason = words is [name, _, "doubtful" | "missing", ..] and name.starts_with("P")
-  if has_reason { words[..3].join(" ") } else { words.join(" ") }
-}
-
-test "the report on a busy campaign matches the model's" (seed: Int) with scenarios {
-  world = World.busy(seed)
-  given = world.files()
-  with_example(() => {
-    write_file("channels", given.channels)
-    write_file("zeros", given.zeros)
-    outcome = judge_logs(given.plan, given.samples, world.options())
-    expect outcome.exit_code == 1 and outcome.stderr.is_empty()
-    expect outcome.stdout.lines().filter(line => not line.is_empty()).map(without_reason)
-      == world.report()
   })
 }

@@ -1,7 +1,7 @@
 // The command's warnings about names that match nothing.
 import server/scenarios { CommandResult, write_file }
 import /src/main { judge_logs, short_stretches, small_log, tunnel, with_small_tunnel }
-import /src/naming { Names }
+import /src/model/unused_names { Names }
 
 test "a run in a mistyped configuration is warned of" with scenarios {
   with_small_tunnel(() => {

@@ -1,4 +1,5 @@
-// What holds for all four kinds of file, whatever else is written in them beside what's used.
+// Tests that a column that's passed over changes nothing that's read from any of the four kinds of
+// file, even if it has stray quotes.
 import csv
 import ./fixtures
 import ./inputs { Channel, Point, Sample, Zero }
