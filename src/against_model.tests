@@ -4,198 +4,14 @@ import random
 import ./assessment { assess }
 import ./campaign { Campaign }
 import ./inputs { Criteria, MaxGap, Plan }
+import ./model/drawing { Steps }
+import ./model/world { Configuration, Instrument, Planned, Row, Settings, Way, World }
+import ./model/writing
 import ./reading
 import ./report { details }
 import ./verdicts
 
-// So few values that samples, zeros and points often meet, and often land right on a limit.
-type Configuration = clean | flaps
-type Speed = Int where 3 <= it <= 4
-type Angle = Int where 0 <= it <= 3
-type Level = Int where 0 <= it <= 5
-type Offset = Int where 0 <= it <= 2
-type RunName = Int where 0 <= it <= 3
-type Length = Int where 1 <= it <= 4
-type Gap = Int where 2 <= it <= 4
-type Slack = Int where 1 <= it <= 3
-
-table Instrument | is_set: Bool | low: Int | high: Int | tolerance: Int | drift: Int?
-    | repeat: Int? {
-  lift  | false | -9 | 5 | 1 | 1    | 1
-  speed | true  | 0  | 9 | 0 | 0    | none
-  drag  | false | 0  | 9 | 2 | 3    | 2
-  alpha | true  | -9 | 9 | 1 | none | none
-  heat  | false | -9 | 9 | 1 | none | 3
-}
-
-type Way = rising | falling
-
-// When a zero is read, beside the samples around it.
-type Timing = with_last | between | with_next
-
-// What an instrument gives when it has no good reading.
-type Loss = blank | below_range | at_low | at_high | above_range
-
-fn Loss.reading(self, instrument: Instrument) -> Int? {
-  match self {
-    :blank => none
-    :below_range => instrument.low - 1
-    :at_low => instrument.low
-    :at_high => instrument.high
-    :above_range => instrument.high + 1
-  }
-}
-
-type Step =
-  | dwell(Angle, Level, Length)  // The level is the lift's.
-  | set_speed(Speed)
-  | set_drag(Level)
-  | set_heat(Level)
-  | lost_reading(Angle, Instrument, Loss)
-  | pause
-  | new_run(RunName)
-  | new_file
-  | change(Configuration)
-  | zero(Offset, Configuration?, Timing)  // The offset is the lift's.
-  | odd_zero(Instrument, Level?)
-  | blank_zero(Configuration?)
-  | stuck_zeros(Instrument, Loss, Angle)  // Two that read the same, with a dwell between them.
-
-// The model takes about the third power of the number of samples.
-type Steps = List<Step> where it.size <= 24
-
-// `ignored` has the runs that each listing of a condition sets aside, and `slacks` has its slack.
-data Settings { required: Length, max_gap: Gap, ignored: [RunName?; 3], slacks: [Slack?; 3] }
-
-// A reading for each instrument.
-type Readings = [Int?; 5]
-
-// `run` goes up whenever the run's name or the configuration changes.
-data Row {
-  file: Int,
-  run: Int,
-  name: Int,
-  configuration: Configuration,
-  time: Int,
-  readings: Readings,
-}
-
-data ZeroRow { time: Int, configuration: Configuration?, readings: Readings }
-
-data Planned {
-  configuration: Configuration,
-  speed: Int,
-  angle: Int,
-  listing: Int,
-  ignored: Int?,
-  approach: (Instrument, Way)?,
-  slack: Int?,
-}
-
 data Window { start: Int, end: Int }
-
-pub type World {
-  settings: Settings,
-  rows: List<Row> = [],
-  zeros: List<ZeroRow> = [],
-  now: Row = Row {
-    file: 0,
-    run: 0,
-    name: 0,
-    configuration: :clean,
-    time: 0,
-    readings: [0, 3, 2, 0, 2],
-  },
-}
-
-fn World.record(steps: [Step], settings: Settings) -> World {
-  var world = World { settings }
-  for step in steps { world.apply(step) }
-  world
-}
-
-fn World.apply(edit self, step: Step) {
-  match step {
-    :dwell(angle, lift, length) => {
-      @now.readings = changed(changed(@now.readings, :alpha, angle), :lift, lift)
-      for _ in 0..length { @sample(@now.readings) }
-    }
-    :set_speed(speed) => @now.readings = changed(@now.readings, :speed, speed)
-    :set_drag(drag) => @now.readings = changed(@now.readings, :drag, drag)
-    :set_heat(heat) => @now.readings = changed(@now.readings, :heat, heat)
-    :lost_reading(angle, lost, loss) =>
-      @sample(changed(changed(@now.readings, :alpha, angle), lost, loss.reading(lost)))
-    :pause => @now.time += 2
-    :new_run(name) => @now.name = name
-    :new_file => @now.file += 1
-    :change(next) => @now.configuration = next
-    :zero(lift, own, timing) => @zero(changed([0; 5], :lift, lift), own, timing)
-    :odd_zero(odd, level) => @zero(changed([1, 0, 0, 0, 0], odd, level), none, :between)
-    :blank_zero(own) => @zero([none; 5], own, :between)
-    :stuck_zeros(stuck, loss, angle) => {
-      readings = changed([1, 0, 0, 0, 0], stuck, loss.reading(stuck))
-      @zero(readings, none, :between)
-      @apply(:dwell(angle, 1, 4))
-      @zero(readings, none, :between)
-    }
-  }
-}
-
-fn changed(readings: Readings, instrument: Instrument, value: Int?) -> Readings {
-  var result = readings
-  result[Int(instrument)] = value
-  result
-}
-
-// Samples are 2 s apart, unless there was a pause.
-fn World.sample(edit self, readings: Readings) {
-  @now.time += 2
-  if @rows.last() is some(last)
-      and (last.name != @now.name or last.configuration != @now.configuration) {
-    @now.run += 1
-  }
-
-  @rows.push(Row { ..@now, readings })
-}
-
-fn World.zero(edit self, readings: Readings, configuration: Configuration?, timing: Timing) {
-  while @zeros.any(zero => zero.time >= @now.time + Int(timing)) { @now.time += 2 }
-  @zeros.push(ZeroRow { time: @now.time + Int(timing), configuration, readings })
-}
-
-const approaches: List<(Instrument, Way)?> = [
-  none,
-  (:alpha, :rising),
-  (:alpha, :falling),
-  (:speed, :rising),
-  (:speed, :falling),
-]
-
-// Every condition is planned three times.
-fn World.plan(self) -> List<Planned> {
-  var plan = List<Planned>()
-  for at, ignored in @settings.ignored {
-    for configuration in Configuration.all {
-      for speed in 3..=4 {
-        for angle in 0..=3 {
-          plan += approaches.map(approach => Planned {
-            configuration,
-            speed,
-            angle,
-            listing: at + 1,
-            ignored,
-            approach,
-            slack: @settings.slacks[at],
-          })
-        }
-      }
-    }
-  }
-
-  plan
-}
-
-fn Planned.targets(self) -> List<(Instrument, Int)> { [(:speed, @speed), (:alpha, @angle)] }
 
 // What an instrument's tolerance and repeat limit are multiplied by.
 fn Planned.factor(self, instrument: Instrument) -> Int {
@@ -379,20 +195,16 @@ fn World.outcome(self, point: Planned) -> Outcome {
   :accepted(valid.map(window => (@rows[window.start].time, @rows[window.end - 1].time)))
 }
 
-pub fn World.options(self) -> Text {
-  "--required-samples {@settings.required} --max-gap {@settings.max_gap}"
-}
-
 // The report's lines, with single spaces, and without the blank ones or the reasons.
-pub fn World.report(self) -> List<Text> {
+pub fn report_lines(world: World) -> List<Text> {
   var lines: List<Text> = ["Point Configuration Status Details"]
   var counts = Map.of_pairs([("accepted", 0), ("doubtful", 0), ("missing", 0)])
   var to_repeat = Map<Configuration, List<Text>>()
-  for at, point in @plan() {
-    outcome = @outcome(point)
+  for at, point in world.plan() {
+    outcome = world.outcome(point)
     counts.increment(status(outcome))
     if outcome is :accepted(spans) {
-      places = spans.map(span => @describe(span)).join("; ")
+      places = spans.map(span => world.describe(span)).join("; ")
       ending = if point.slack is some(slack) and slack > 1 { "; slack {slack}" } else { "" }
       lines.push("P{at} {point.configuration} accepted {places}{ending}")
     } else {
@@ -403,9 +215,9 @@ pub fn World.report(self) -> List<Text> {
   }
 
   lines.push(counts.map((word, count) => "{count} {word}").join(", ") + ".")
-  for at, point in @plan() {
+  for at, point in world.plan() {
     name = point.ignored else continue
-    if not @rows.any(row => row.name == name and row.configuration == point.configuration) {
+    if not world.rows.any(row => row.name == name and row.configuration == point.configuration) {
       lines.push("Warning: P{at} ignores run {name}, but {point.configuration} has no such run.")
     }
   }
@@ -437,48 +249,8 @@ fn World.describe(self, span: (Int, Int)) -> Text {
   "run {rows[0].name}, {span.0} s to {span.1} s, {rows.size.with_noun("sample", "samples")}"
 }
 
-// The world as CSV. The zeros and the files of samples are in reverse order, and so are the columns
-// of readings.
-pub data Files { channels: Text, plan: Text, zeros: Text, samples: List<Text> }
-
-const reading_names = "heat,alpha,drag,speed,lift"
-
-fn cell(value: Int?) -> Text { value.map(it => "{it}") else "" }
-
-fn cells(readings: Readings) -> Text { readings.reversed().map(cell).join(",") }
-
-pub fn World.files(self) -> Files {
-  var channels = "channel,role,low,high,tolerance,drift_limit,repeat_limit\n"
-  for it in Instrument.all {
-    role = if it.is_set { "set" } else { "measured" }
-    channels.add(
-      "{it},{role},{it.low},{it.high},{it.tolerance},{cell(it.drift)},{cell(it.repeat)}\n"
-    )
-  }
-
-  var plan = "point,configuration,alpha,speed,slack,ignore_runs,approach\n"
-  for at, point in @plan() {
-    approach = point.approach.map(((swept, way)) => "{swept} {way}") else ""
-    plan.add(
-      "P{at},{point.configuration},{point.angle},{point.speed},{cell(point.slack)},{cell(point.ignored)},{approach}\n"
-    )
-  }
-
-  var zeros = "time,configuration,{reading_names}\n"
-  for _, zero in reverse @zeros {
-    zeros.add("{zero.time},{zero.configuration.map(it => "{it}") else ""},{cells(zero.readings)}\n")
-  }
-
-  var samples = List<Text>.filled(@now.file + 1, "run,configuration,time,{reading_names}\n")
-  for row in @rows {
-    samples[row.file].add("{row.name},{row.configuration},{row.time},{cells(row.readings)}\n")
-  }
-
-  Files { channels, plan, zeros, samples: samples.reversed() }
-}
-
 fn real_campaign(world: World) -> Campaign {
-  files = world.files()
+  files = writing.files(world)
   channels = reading.read_channels(files.channels)
   Campaign.new(
     Criteria { required_samples: world.settings.required, max_gap: MaxGap(world.settings.max_gap) },
@@ -510,59 +282,18 @@ fn expect_same_verdicts(world: World) {
   expect real_outcomes(world) == world.plan().map(point => world.outcome(point))
 }
 
-const outer_zero: List<Step> = [:zero(1, none, :between)]
-
 test "every verdict matches the model's" (steps: Steps, settings: Settings, has_outer_zeros: Bool) {
-  outer: List<Step> = if has_outer_zeros { outer_zero } else { [] }
-  expect_same_verdicts(World.record(outer + steps + outer, settings))
-}
-
-// Generated steps seldom visit a point twice between good zeros. These are mostly dwells, at
-// lifts that are close enough to agree.
-pub fn World.busy(seed: Int) -> World {
-  var rng = random.new(seed)
-  steps = List.filled_by(40, _ => busy_step(edit rng))
-  settings = Settings {
-    required: 1 + rng.below(4),
-    max_gap: 2 + rng.below(3),
-    ignored: [RunName.of(rng.below(8)), RunName.of(rng.below(8)), RunName.of(rng.below(8))],
-    slacks: [Slack.of(rng.below(4)), Slack.of(rng.below(4)), Slack.of(rng.below(4))],
-  }
-
-  World.record(outer_zero + steps + outer_zero, settings)
-}
-
-fn busy_step(edit rng: random.Rng) -> Step {
-  configuration = Configuration.all[rng.below(2)]
-  instrument = Instrument.all[rng.below(5)]
-  match rng.below(41) {
-    0 => :set_speed(3 + rng.below(2))
-    1 => :set_drag(rng.below(6))
-    2 => :set_heat(rng.below(6))
-    3 => :lost_reading(rng.below(4), instrument, Loss.all[rng.below(5)])
-    4 => :pause
-    5..=7 => :new_run(rng.below(4))
-    8..=9 => :new_file
-    10 => :change(configuration)
-    11 => :zero(rng.below(3), configuration, :between)
-    12..=13 => :zero(rng.below(3), none, Timing.all[rng.below(3)])
-    14 => :odd_zero(instrument, Level.of(rng.below(7)))
-    15 => :blank_zero(none)
-    16..=19 => :dwell(rng.below(4), rng.below(6), 1 + rng.below(4))
-    20 => :stuck_zeros(instrument, Loss.all[rng.below(5)], rng.below(4))
-    21..=24 => :dwell(rng.below(4), 4 * rng.below(2), 1 + rng.below(4))  // Too far for any slack.
-    else => :dwell(rng.below(4), 1 + rng.below(2), 1 + rng.below(4))
-  }
+  expect_same_verdicts(drawing.record(steps, settings, has_outer_zeros))
 }
 
 test "every verdict of a busy campaign matches the model's" (seed: Int) {
-  expect_same_verdicts(World.busy(seed))
+  expect_same_verdicts(drawing.busy(seed))
 }
 
 test "busy campaigns give each listing every outcome, with an approach and without" {
   var seen = Set<(Int, Bool, Text)>(), seen_with_slack = Set<(Int, Text)>()
   for seed in 0..40 {
-    world = World.busy(seed)
+    world = drawing.busy(seed)
     expect_same_verdicts(world)
     for point in world.plan() {
       kind = Text("{world.outcome(point)}".cut('(').0)
@@ -594,7 +325,7 @@ fn World.remark(self, point: Planned, reason: Str) -> Text? {
 }
 
 test "a disagreement points out just the opposite approaches that the model finds" (seed: Int) {
-  world = if each(false, true) { World.patchy(seed) } else { World.busy(seed) }
+  world = if each(false, true) { drawing.patchy(seed) } else { drawing.busy(seed) }
   campaign = real_campaign(world)
   for at, point in world.plan() {
     verdict = verdicts.judge(campaign, at)
@@ -605,24 +336,8 @@ test "a disagreement points out just the opposite approaches that the model find
   }
 }
 
-// A busy campaign whose instruments drop out for a few samples at a time, through any change of
-// run or target. Most dropouts are of a set channel.
-fn World.patchy(seed: Int) -> World {
-  var world = World.busy(seed), rng = random.new(seed)
-  for _ in 0..rng.below(16) {
-    faulty = (Instrument.all[..] + [Instrument.alpha, :alpha, :speed])[rng.below(8)]
-    start = rng.below(world.rows.size + 1)
-    for at in start..min(start + 1 + rng.below(6), world.rows.size) {
-      loss = (Loss.all[..] + [Loss.blank, :below_range, :above_range])[rng.below(8)]
-      world.rows[at].readings[Int(faulty)] = loss.reading(faulty)
-    }
-  }
-
-  world
-}
-
 test "every verdict of a campaign with dropouts matches the model's" (seed: Int) {
-  expect_same_verdicts(World.patchy(seed))
+  expect_same_verdicts(drawing.patchy(seed))
 }
 
 // Whether an instrument may be why the point has no stretch to use.
@@ -655,7 +370,7 @@ fn World.suspects(self, point: Planned) -> Text? {
 }
 
 test "a missing point names just the instruments that the model suspects" (seed: Int) {
-  world = World.patchy(seed)
+  world = drawing.patchy(seed)
   campaign = real_campaign(world)
   for at, point in world.plan() {
     verdict = verdicts.judge(campaign, at)
@@ -668,7 +383,7 @@ test "a missing point names just the instruments that the model suspects" (seed:
 
 // This needs no model. Whatever a reading beyond the range is used for, it shows up here.
 test "a reading beyond its range counts for no more than a blank one" (seed: Int) {
-  var blanks = World.busy(seed), rng = random.new(seed)
+  var blanks = drawing.busy(seed), rng = random.new(seed)
   var markers = copy blanks
   for at in 0..blanks.rows.size {
     if rng.below(4) > 0 { continue }
@@ -681,7 +396,7 @@ test "a reading beyond its range counts for no more than a blank one" (seed: Int
 }
 
 test "one point's slack never changes another's verdict or details" (seed: Int) {
-  before = real_campaign(World.busy(seed))
+  before = real_campaign(drawing.busy(seed))
   var points = copy before.plan, rng = random.new(seed)
   for edit point in points {
     if rng.below(2) == 0 { point.slack = [1, 2, 3, 100][rng.below(4)] }

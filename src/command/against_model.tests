@@ -1,7 +1,9 @@
 // Compares the command's report with the slow model's.
 import server/scenarios { write_file }
 import /src/main { judge_logs, with_example }
-import /src/against_model { World }
+import /src/against_model { report_lines }
+import /src/model/drawing
+import /src/model/writing
 
 // A line of the report with single spaces, and without the reason why a point wasn't accepted.
 fn without_reason(line: Str) -> Text {
@@ -11,14 +13,14 @@ fn without_reason(line: Str) -> Text {
 }
 
 test "the report on a busy campaign matches the model's" (seed: Int) with scenarios {
-  world = World.busy(seed)
-  given = world.files()
+  world = drawing.busy(seed)
+  given = writing.files(world)
   with_example(() => {
     write_file("channels", given.channels)
     write_file("zeros", given.zeros)
-    outcome = judge_logs(given.plan, given.samples, world.options())
+    outcome = judge_logs(given.plan, given.samples, writing.options(world))
     expect outcome.exit_code == 1 and outcome.stderr.is_empty()
     expect outcome.stdout.lines().filter(line => not line.is_empty()).map(without_reason)
-      == world.report()
+      == report_lines(world)
   })
 }
