@@ -1,8 +1,8 @@
 // Compares the command's report with the slow model's.
 import server/scenarios { write_file }
 import /src/main { judge_logs, with_example }
-import /src/against_model { report_lines }
 import /src/model/drawing
+import /src/model/expected_report { report_lines }
 import /src/model/writing
 
 // A line of the report with single spaces, and without the reason why a point wasn't accepted.

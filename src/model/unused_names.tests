@@ -1,5 +1,5 @@
 // Plans and logs for main.tests' small tunnel, whose names often match and often nearly do, and a
-// slow model of the warnings that they call for. It calls nothing of the library's.
+// slow model of the warnings that they call for.
 
 // Each is used for runs and for configurations.
 table Name | text: Text {

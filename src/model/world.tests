@@ -18,7 +18,7 @@ pub table Instrument | is_set: Bool | low: Int | high: Int | tolerance: Int | dr
   heat  | false | -9 | 9 | 1 | none | 3
 }
 
-pub type Way = rising | falling
+pub type Direction = rising | falling
 
 // `ignored` has the runs that each listing of a condition sets aside, and `slacks` has its slack.
 pub data Settings { required: Length, max_gap: Gap, ignored: [RunName?; 3], slacks: [Slack?; 3] }
@@ -44,7 +44,7 @@ pub data Planned {
   angle: Int,
   listing: Int,
   ignored: Int?,
-  approach: (Instrument, Way)?,
+  approach: (Instrument, Direction)?,
   slack: Int?,
 }
 
@@ -52,7 +52,7 @@ pub fn Planned.targets(self) -> List<(Instrument, Int)> { [(:speed, @speed), (:a
 
 pub data World { settings: Settings, rows: List<Row>, zeros: List<ZeroRow>, file_count: Int }
 
-const approaches: List<(Instrument, Way)?> = [
+const approaches: List<(Instrument, Direction)?> = [
   none,
   (:alpha, :rising),
   (:alpha, :falling),

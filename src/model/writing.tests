@@ -22,7 +22,7 @@ pub fn files(world: World) -> Files {
 
   var plan = "point,configuration,alpha,speed,slack,ignore_runs,approach\n"
   for at, point in world.plan() {
-    approach = point.approach.map(((swept, way)) => "{swept} {way}") else ""
+    approach = point.approach.map(((swept, direction)) => "{swept} {direction}") else ""
     plan.add(
       "P{at},{point.configuration},{point.angle},{point.speed},{cell(point.slack)},{cell(point.ignored)},{approach}\n"
     )
