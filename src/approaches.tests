@@ -1,4 +1,4 @@
-import ./fixtures { campaign_of, dwell, point, run, zero }
+import ./fixtures { campaign_of, point, run, steady, zero }
 import ./inputs { Reading, Run, Sample, Time, Zero }
 
 // How the angle reached 2 before the last three samples of the last run.
@@ -8,8 +8,6 @@ fn last_direction(take runs: List<Run>, take zeros: List<Zero> = []) -> Directio
   end = campaign.runs[last].samples.size
   direction_of(campaign, campaign.plan[0], 1, Stretch { run: last, start: end - 3, end })
 }
-
-fn steady(start: Int, alpha: Reading) -> List<Sample> { dwell(start, alpha, [5, 5, 5]) }
 
 // The other channels are blank at these angles, and a long gap in time follows them.
 fn after_angles(angles: [Reading?]) -> Direction? {

@@ -1,4 +1,4 @@
-import ./fixtures { campaign_of, channels, criteria, dwell, point, run, zero }
+import ./fixtures { campaign_of, channels, criteria, dwell, point, refusal, run, zero }
 
 fn with_channels(take given: List<Channel>) -> Campaign {
   Campaign.new(criteria, given, Plan { points: [point("P", 0)] }, [], [])
@@ -42,12 +42,8 @@ test "a channel that's built by hand can't have a reserved name" {
   name = each("slack", "point", "configuration", "ignore_runs", "approach", "run", "time")
   var given = copy channels
   given[each(0, 2)].name = name
-  _ = with_channels(given) catch problem {
-    expect problem.text() == "a channel can't be named {name}, which is the name of another column"
-    return
-  }
-
-  panic("it wasn't refused")
+  expect refusal(() => { _ = with_channels(given) }).text()
+    == "a channel can't be named {name}, which is the name of another column"
 }
 
 test "a plan that makes no sense is refused" {

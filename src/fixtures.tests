@@ -20,6 +20,8 @@ pub const channels: List<Channel> = [
   },
 ]
 
+pub const channels_header = "channel,role,low,high,tolerance,drift_limit,repeat_limit\n"
+
 // A point at a speed of 30.
 pub fn point(name: Str, alpha: Reading, configuration: Str = "clean") -> Point {
   Point { name, configuration, targets: [30, alpha, none] }
@@ -43,13 +45,24 @@ pub fn dwell(start: Int, alpha: Reading, lifts: [Reading?]) -> List<Sample> {
   })
 }
 
+// Just enough samples for a stretch, at a lift of 5.
+pub fn steady(start: Int, alpha: Reading = 2) -> List<Sample> { dwell(start, alpha, [5, 5, 5]) }
+
 pub fn run(name: Str, take samples: List<Sample>, configuration: Str = "clean") -> Run {
   Run { name, configuration, samples }
+}
+
+// A run that holds this angle and speed, and then has this lift at an angle of 2.
+pub fn coming_from(alpha: Reading, start: Int, lift: Reading, speed: Reading = 30) -> Run {
+  lead_in = List.filled_by(3, at => Sample { time: Time(start + at), readings: [speed, alpha, 0] })
+  run("{start}", lead_in + dwell(start + 3, 2, [lift, lift, lift]))
 }
 
 pub fn zero(time: Time, lift: Reading?, take configuration: Text? = none) -> Zero {
   Zero { time, configuration, readings: [0, 0, lift] }
 }
+
+pub const good_zeros: List<Zero> = [zero(0, 0), zero(100, 0)]
 
 pub fn campaign_of(
   take plan: List<Point>,
@@ -57,4 +70,10 @@ pub fn campaign_of(
   take zeros: List<Zero>,
 ) -> Campaign {
   Campaign.new(criteria, channels, Plan { points: plan }, runs, zeros)
+}
+
+// Returns what an attempt fails with.
+pub fn refusal<E>(attempt: fn() fails E) -> E {
+  attempt() catch problem { return problem }
+  panic("it wasn't refused")
 }

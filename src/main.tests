@@ -1,6 +1,7 @@
 // Runs the real main on a simulated machine. This has the helpers for that, and the tests of the
 // report and the exit code as a whole. command/ has the rest, with a file for each subject.
 import server/scenarios { CommandResult, run_command, write_file }
+import ./fixtures { channels_header }
 
 const example_channels: Str = embed "../example/channels.csv"
 pub const example_plan: Str = embed "../example/plan.csv"
@@ -22,8 +23,6 @@ pub fn with_example(scene: fn()) {
     scene,
   )
 }
-
-pub const channels_header = "channel,role,low,high,tolerance,drift_limit,repeat_limit\n"
 
 pub const channels_with_speed =
   "{channels_header}speed,set,0,80,0.2,,\nalpha,set,-20,25,0.05,,\nlift,measured,-500,500,1,0.5,2\n"

@@ -1,18 +1,15 @@
-import ./fixtures { approached, campaign_of, dwell, in_buffet, point, run, zero }
+import ./fixtures {
+  approached, campaign_of, dwell, good_zeros, in_buffet, point, run, steady, zero,
+}
 import ./inputs { Run, Zero }
 import ./verdicts { Verdict, judge }
 
 // The verdict on the second listing of an angle of 2, when the first is accepted.
-fn second_listing(
-  take runs: List<Run>,
-  take zeros: List<Zero> = [zero(0, 0), zero(99, 0)],
-) -> Verdict {
+fn second_listing(take runs: List<Run>, take zeros: List<Zero> = good_zeros) -> Verdict {
   campaign = campaign_of([point("first", 2), point("second", 2)], runs, zeros)
   expect judge(campaign, 0) is :accepted(_)
   judge(campaign, 1)
 }
-
-fn steady(start: Int) -> List<Sample> { dwell(start, 2, [5, 5, 5]) }
 
 test "only the same targets in the same configuration are a planned repeat" {
   plan: List<Point> = [
@@ -82,7 +79,7 @@ test "the approach is part of the condition" {
 // The verdict on a second rising listing, when run 1 starts below it and goes on like this.
 fn second_rising(take rest: List<Run>) -> Verdict {
   plan = ["first", "second"].map(name => approached(name, 2, :rising))
-  judge(campaign_of(plan, [run("1", dwell(7, 0, [1, 1, 1]))] + rest, [zero(0, 0), zero(99, 0)]), 1)
+  judge(campaign_of(plan, [run("1", dwell(7, 0, [1, 1, 1]))] + rest, good_zeros), 1)
 }
 
 test "a return from the other side isn't a repeat of an approach" {
@@ -100,7 +97,7 @@ test "slack isn't part of the condition, and each listing is judged with its own
   campaign = campaign_of(
     [in_buffet("A", 2, 3), point("B", 2), in_buffet("C", 2, 2)],
     [run("1", steady(10)), run("2", dwell(20, 2, [2, 8, 5]))],
-    [zero(0, 0), zero(99, 0)],
+    good_zeros,
   )
   expect judge(campaign, 0) is :accepted([_, _])
   expect judge(campaign, 1) == :missing(:not_repeated(1, 2))

@@ -1,11 +1,4 @@
-import ./fixtures { channels, dwell, point, run }
-
-const channels_header = "channel,role,low,high,tolerance,drift_limit,repeat_limit\n"
-
-fn refusal(attempt: fn() fails sheet.Error) -> sheet.Error {
-  attempt() catch e { return e }
-  panic("it wasn't refused")
-}
+import ./fixtures { channels, channels_header, dwell, point, refusal, run }
 
 test "channels are read" {
   rows = "speed,set,0,80,0.1,,\nalpha,set,-20,20,0.05,,\nlift,measured,-500,500,1,0.5,2\n"
@@ -189,13 +182,13 @@ fn expect_needed(
 ) {
   read_text("{header}\n{row}\n")
   at = header.split(',').list().find(column) else panic("the header has the column")
-  absent = refusal(() => read_text("{with_cell(header, at, "other")}\n{row}\n"))
+  absent = refusal(() => read_text("{replace_cell(header, at, "other")}\n{row}\n"))
   expect absent.message == "there's no column named {column}"
-  spoiled = refusal(() => read_text("{header}\n{with_cell(row, at, bad_cell)}\n"))
+  spoiled = refusal(() => read_text("{header}\n{replace_cell(row, at, bad_cell)}\n"))
   expect spoiled.line == 2 and spoiled.message.starts_with("{column}: ")
 }
 
-fn with_cell(row: Str, at: Int, cell: Str) -> Text {
+fn replace_cell(row: Str, at: Int, cell: Str) -> Text {
   var cells = row.split(',').map(own => Text(own))
   cells[at] = cell
   cells.join(",")

@@ -1,11 +1,11 @@
 import ./assessment { assess }
 import ./fixtures {
-  approached, campaign_of, channels, criteria, dwell, in_buffet, point, run, zero,
+  approached, campaign_of, channels, coming_from, criteria, dwell, good_zeros, in_buffet, point,
+  run, steady, zero,
 }
 import ./inputs { Channel, Plan, Reading, Run, Sample, Time, Zero }
 
-const good_zeros: List<Zero> = [zero(0, 0), zero(99, 0)]
-const steady_run = run("1", dwell(10, 2, [5, 5, 5]))
+const steady_run = run("1", steady(10))
 
 // The details of the last of some listings of an angle of 2.
 fn details_of(
@@ -87,16 +87,10 @@ test "a disagreement names both measurements" {
     == "lift is 3 higher (limit 2) in run 2, 20 s to 22 s, than in run 1, 10 s to 12 s"
 }
 
-// A run that holds this speed and angle, and then has this lift at the point.
-fn coming_from(speed: Reading, alpha: Reading, start: Int, lift: Reading) -> Run {
-  lead_in = List.filled_by(3, at => Sample { time: Time(start + at), readings: [speed, alpha, 0] })
-  run("{start}", lead_in + dwell(start + 3, 2, [lift, lift, lift]))
-}
-
 // What's added to a disagreement, when the lower lift came from below on both channels, and the
 // higher from this speed and angle.
 fn remark_after(speed: Reading, alpha: Reading) -> Text {
-  details_of([coming_from(20, 0, 10, 5), coming_from(speed, alpha, 20, 8)])
+  details_of([coming_from(0, 10, 5, speed: 20), coming_from(alpha, 20, 8, speed)])
     .trim_prefix("lift is 3 higher (limit 2) in run 20, 23 s to 25 s, than in run 10, 13 s to 15 s")
 }
 
@@ -109,7 +103,7 @@ test remark_after {
 }
 
 test "only the two stretches that are named have their approaches compared" {
-  runs: List<Run> = [steady_run, coming_from(30, 4, 20, 6), coming_from(30, 0, 30, 9)]
+  runs: List<Run> = [steady_run, coming_from(4, 20, 6), coming_from(0, 30, 9)]
   expect details_of(runs)
     == "lift is 4 higher (limit 2) in run 30, 33 s to 35 s, than in run 1, 10 s to 12 s"
 }

@@ -1,4 +1,5 @@
 import random
+import ./fixtures { refusal }
 
 // Reads a row's column 1, which is named x and has this cell.
 fn with_cell<T: Owned>(cell: Str, read_cell: fn(Sheet) -> T fails Error) -> T {
@@ -42,12 +43,8 @@ test "a cell that runs over lines is refused, by its column and the line where i
     ("1,2,\"\n3,4,\"", "column 3"),
   )
   var rows = Sheet("a,b,\"\n\"\n\n{row}\n")
-  _ = rows.next() catch e {
-    expect e.text() == "line 4: {column}: can't run over more than one line; check its quotes"
-    return
-  }
-
-  panic("it wasn't refused")
+  expect refusal(() => { _ = rows.next() }).text()
+    == "line 4: {column}: can't run over more than one line; check its quotes"
 }
 
 test "any number of headings may be blank" {

@@ -1,7 +1,7 @@
-import ./fixtures { approached, campaign_of, dwell, in_buffet, point, run, zero }
-import ./inputs { Approach, Reading, Run, Zero }
-
-const good_zeros: List<Zero> = [zero(0, 0), zero(100, 0)]
+import ./fixtures {
+  approached, campaign_of, coming_from, dwell, good_zeros, in_buffet, point, run, zero,
+}
+import ./inputs { Approach, Run, Zero }
 
 // Judges a point at an angle of 2.
 fn verdict_of(take runs: List<Run>, take given: List<Zero> = good_zeros) -> Verdict {
@@ -99,11 +99,6 @@ test "of several invalid stretches, the latest is reported" {
     [run("1", dwell(10, 2, [5, 5, 5])), run("2", dwell(30, 2, [5, 5, 5]))],
     [zero(0, 9), zero(20, 0)],
   ) == :doubtful(:bad_zeros(first_three(1), :no_zero_after))
-}
-
-// A run that holds another angle, and then has this lift at an angle of 2.
-fn coming_from(alpha: Reading, start: Int, lift: Reading) -> Run {
-  run("{start}", dwell(start, alpha, [0, 0, 0]) + dwell(start + 3, 2, [lift, lift, lift]))
 }
 
 fn rising_verdict(take runs: List<Run>, take given: List<Zero> = good_zeros) -> Verdict {

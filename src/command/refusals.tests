@@ -1,8 +1,9 @@
 // Command lines and files that the command refuses, and some that it mustn't.
 import server/scenarios { CommandResult, write_file }
+import /src/fixtures { channels_header }
 import /src/main {
-  channels_header, judge_log, record_one_point, short_stretches, small_log, tunnel, with_example,
-  with_small_tunnel, write_zeros,
+  judge_log, record_one_point, short_stretches, small_log, tunnel, with_example, with_small_tunnel,
+  write_zeros,
 }
 
 fn refused_with(message: Str) -> CommandResult {

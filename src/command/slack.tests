@@ -1,7 +1,8 @@
 // How the command judges points that have slack.
 import server/scenarios { CommandResult, write_file }
+import /src/fixtures { channels_header }
 import /src/main {
-  channels_header, example_plan, example_report, judge_log, tunnel, with_example, with_small_tunnel,
+  example_plan, example_report, judge_log, tunnel, with_example, with_small_tunnel,
 }
 
 test "slack lets a shaking lift settle, up to its own limit" with scenarios {

@@ -1,8 +1,9 @@
 // What the command makes of the wind-off zeros.
 import server/scenarios { CommandResult, write_file }
+import /src/fixtures { channels_header }
 import /src/main {
-  channels_header, first_verdict, judge_log, record_one_point, short_stretches, small_log, tunnel,
-  with_example, with_small_tunnel, write_zeros,
+  first_verdict, judge_log, record_one_point, short_stretches, small_log, tunnel, with_example,
+  with_small_tunnel, write_zeros,
 }
 
 test "a stretch needs a zero of its configuration on each side, and none inside" with scenarios {
