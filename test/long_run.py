@@ -1,33 +1,18 @@
 #!/usr/bin/env python3
 """Checks that approaches add little to the time, in one long run that gusts split into many stretches.
 
-An argument sets the number of stretches. It compares the processor time of runs of the built
-program, so a slow machine doesn't matter.
+An argument sets the number of stretches.
 """
-import os
-import resource
-import subprocess
 import sys
+
+from timing import seconds_to_judge, write
 
 STRETCHES = int(sys.argv[1]) if len(sys.argv) > 1 else 100_000
 
 
-def write(name, text):
-    with open(name, "w") as file:
-        file.write(text)
-
-
-def seconds_to_judge(alpha, approach, verdict):
+def seconds_for_point(alpha, approach, verdict):
     write("plan.csv", f"point,configuration,speed,alpha,approach\nP,clean,30,{alpha},{approach}\n")
-    options = "--channels channels.csv --plan plan.csv --zeros zeros.csv --required-samples 2"
-    before = resource.getrusage(resource.RUSAGE_CHILDREN).ru_utime
-    finished = subprocess.run(
-        [os.environ["PROGRAM"], *options.split(), "--max-gap", "1", "samples.csv"],
-        capture_output=True,
-        text=True,
-    )
-    assert verdict in finished.stdout, finished.stderr or finished.stdout[:500]
-    return resource.getrusage(resource.RUSAGE_CHILDREN).ru_utime - before
+    return seconds_to_judge(2, verdict)
 
 
 write(
@@ -44,7 +29,7 @@ rows = (f"1,clean,{at + 1},30,{reading}\n" for at, reading in enumerate(readings
 write("samples.csv", f"run,configuration,time,speed,alpha,lift\n{''.join(rows)}")
 
 # A point that was never on target costs little more than reading the files.
-reading = seconds_to_judge(20, "", "never on target")
+reading = seconds_for_point(20, "", "never on target")
 VERDICTS = {
     "alpha rising": f"{3 * STRETCHES} s to {3 * STRETCHES + 1} s, 2 samples\n",
     "alpha falling": f"accepted  run 1, {3 * STRETCHES + 5} s to",
@@ -52,5 +37,5 @@ VERDICTS = {
     "": "; alpha was rising in the first and falling in the second\n",
 }
 for approach, verdict in VERDICTS.items():
-    seconds = seconds_to_judge(12, approach, verdict)
+    seconds = seconds_for_point(12, approach, verdict)
     assert seconds < 12 * reading, f"reading took {reading:.1f} s, but '{approach}' took {seconds:.1f} s"

@@ -1,11 +1,6 @@
 #!/usr/bin/env python3
-"""Checks that a model with many pressure taps is judged quickly, wherever they're listed.
-
-It compares the processor time of runs of the built program, so a slow machine doesn't matter.
-"""
-import os
-import resource
-import subprocess
+"""Checks that a model with many pressure taps is judged quickly, wherever they're listed."""
+from timing import seconds_to_judge, write
 
 SPEEDS, ANGLES, DWELL = range(20, 60), range(25), 20
 SPEED, ALPHA = "speed,set,0,80,0.2,,\n", "alpha,set,-20,30,0.05,,\n"
@@ -14,25 +9,11 @@ MEASURED = "".join(f"{tap},measured,-500,500,1,,2\n" for tap in TAPS)
 CONDITIONS = [(speed, alpha) for speed in SPEEDS for alpha in ANGLES]
 
 
-def write(name, text):
-    with open(name, "w") as file:
-        file.write(text)
-
-
-def seconds_to_judge(channels, conditions, totals):
+def seconds_for_plan(channels, conditions, totals):
     write("channels.csv", "channel,role,low,high,tolerance,drift_limit,repeat_limit\n" + channels)
     points = "".join(f"P{at},clean,{speed},{alpha}\n" for at, (speed, alpha) in enumerate(conditions))
     write("plan.csv", "point,configuration,speed,alpha\n" + points)
-
-    options = f"--channels channels.csv --plan plan.csv --zeros zeros.csv --required-samples {DWELL}"
-    before = resource.getrusage(resource.RUSAGE_CHILDREN).ru_utime
-    finished = subprocess.run(
-        [os.environ["PROGRAM"], *options.split(), "--max-gap", "1", "samples.csv"],
-        capture_output=True,
-        text=True,
-    )
-    assert f"\n{totals}\n" in finished.stdout, finished.stderr
-    return resource.getrusage(resource.RUSAGE_CHILDREN).ru_utime - before
+    return seconds_to_judge(DWELL, f"\n{totals}\n")
 
 
 write("zeros.csv", "time,configuration\n0,clean\n1e9,clean\n")
@@ -42,7 +23,7 @@ write("samples.csv", f"run,configuration,time,speed,alpha,{','.join(TAPS)}\n{''.
 
 # Judging one point costs little more than reading the files. A point that's missing is looked for
 # twice, the second time to say why.
-reading = seconds_to_judge(SPEED + ALPHA + MEASURED, CONDITIONS[:1], "1 accepted, 0 doubtful, 0 missing.")
+reading = seconds_for_plan(SPEED + ALPHA + MEASURED, CONDITIONS[:1], "1 accepted, 0 doubtful, 0 missing.")
 ORDERS = {
     "first": SPEED + ALPHA + MEASURED,
     "last": MEASURED + SPEED + ALPHA,
@@ -55,7 +36,7 @@ PLANS = {
 slow = []
 for order, channels in ORDERS.items():
     for totals, conditions in PLANS.items():
-        seconds = seconds_to_judge(channels, conditions, totals)
+        seconds = seconds_for_plan(channels, conditions, totals)
         if seconds > 12 * reading:
             slow.append(f"{seconds:.1f} s with the set channels {order}: {totals}")
 
