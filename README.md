@@ -139,17 +139,49 @@ the point's configuration has, in the plan's order. A warning never changes a st
 repeats or the exit code.
 
 ## Limits
-- A point that settles at two levels without leaving its target is judged on the longer alone. So a
-  lift that holds at 100 and then at 50 can be accepted, with no mention of the other level.
-- A file that's cut short in its last number is read as it stands. So a closing zero of 0.9 that's
-  cut to 0 hides a drift.
-- Below the header, a cell can't run over more than one line, even in a column that's passed over.
-  Nothing tells a long note from two ditto marks (`"`) that have swallowed a row, so the file is
-  refused. A heading may run over lines, so a stray quote there can still take rows into the header.
+The rules can mislead an engineer in these cases. In all but the last group, a point may be accepted
+with no warning.
+
+**Input that's incomplete**
+- A measured channel that's left out of the channels file is never checked, even if the samples and
+  the zeros have its column.
+- A file that's cut short in its last cell is read as it stands. A closing zero of 0.9 that's cut to
+  0 hides a drift, and a cut just after a comma can turn a limit off or lose an approach.
+- Leaving out one of a run's files can reverse an approach, since the lead-in before it then counts.
+- With `--zeros zeros*.csv`, the second file is taken for samples if it has their columns, so any
+  drift in it goes unseen.
+- A heading may run over lines, so a stray quote there can take rows into the header.
+
+**Readings that only look steady**
+- A point that settles at two levels in one spell is judged on the longer alone. So a lift that holds
+  at 100 and then at 50 can be accepted, with no mention of the other level.
+- A dead balance that always reads 0 is perfectly steady, and has no drift.
+- Slack can't tell shaking from creeping, so a stretch may take in more of the settling before it.
+- With slack, buffet that hits the balance's stop can be accepted on the samples in between. The
+  report doesn't say that the others were saturated.
+
+**Zeros that are taken on trust**
+- A zero counts even if the wind was on.
+- Two zeros vouch for a run even if the model was changed, and changed back, between them.
+- A set channel's zero isn't applied to its target. If alpha reads 2 in both zeros, a reading of 12
+  is still on a target of 12.
+
+**Moves that are misread**
+- A wobble just out of tolerance, for the required samples, can pass for a lead-in or a new visit.
 - An overshoot that's shorter than the required samples goes unseen, even if it stalled the wing. So
   does a longer one that flickers in and out of the range, too briefly for a lead-in or to be blind.
-- A run's first point has no approach unless the lead-in was recorded.
-- Slack can't tell shaking from creeping, so a stretch may take in more of the settling before it.
+- Stopping the wind resets an approach only if a zero is read. Even a lead-in from the day before
+  counts, if the run's name is the same and no zero or other run came between.
+
+**Reasons and refusals that may puzzle**
+- A run's first point has no approach unless its lead-in was recorded.
+- A reason doesn't name a gap in time. A steady log at 3 Hz is `steady for only 3 of 5 samples` with
+  `--max-gap 0.333333`, and is accepted with 0.333334.
+- Names in records that are built by hand keep their spaces. So a run in `"clean "` is left out, with
+  a warning in which the space is easy to miss.
+- Below the header, a cell can't run over more than one line, even in a column that's passed over.
+  Nothing tells a long note from two ditto marks (`"`) that have swallowed a row, so the file is
+  refused.
 
 ## The library
 Every module in src/ but main.stet is the library, which touches no files. Build the records in
