@@ -39,18 +39,13 @@
   other slack, it's refused.
 - More slack can turn an accepted point doubtful. A stretch may grow to take in a zero, or a noisy
   visit may now give a stretch, which disagrees.
-- Of two stretches in one spell that tie for the longest, the later is used.
 - Points with different targets are judged apart, so one stretch can serve two whose tolerances
   overlap.
 - Two repeats that agree don't outvote a third. The point stays doubtful until an engineer names the
   run to ignore.
-- A new run name is always a new visit, even if the tunnel never moved. A pause within a run never
-  is, even with a zero in it.
-- Two stretches in one run are separate visits only if the tunnel was off target between them for
-  the required number of samples in a row. A reading that's blank or beyond its range doesn't show
-  that it was off target, but one at the very end of the range does.
+- A new run name is a new visit even if the tunnel never moved, but a zero within a run doesn't
+  start one.
 - Listings of one condition share their visits, and the earlier listings are satisfied first.
-  A later one is missing if there were too few visits, and doubtful if too few were valid.
 - A later listing needs all its visits to be steady, and to agree, by its own slack. So if the first
   has a slack of 3 and the second has 1, one noisy visit and one quiet one leave the second missing.
 - A later listing needs all its visits among the runs that it doesn't ignore. If the first listing

@@ -1,7 +1,12 @@
 # Wind tunnel point acceptance
 
-A library, and a small command, that finds the steady stretches in wind tunnel runs. It marks each
-planned point accepted, doubtful or missing, and lists those to repeat by model configuration.
+Tunnel time is expensive, so engineers need to know what to repeat before the model comes out. This
+program finds the steady stretches in their recorded runs, checks the wind-off zeros for drift, and
+compares repeated measurements. It marks each planned point accepted, doubtful or missing, and lists
+those to repeat by model configuration. It's a library, with a small command that drives it.
+
+## Running it
+From the top of the project, build the command and judge the campaign in [example/](example):
 
     stet build -o tmp/tunnel
     tmp/tunnel --channels example/channels.csv --plan example/plan.csv --zeros example/zeros.csv \
@@ -43,11 +48,17 @@ Each file is CSV with a header, as in [example/](example). Other columns are pas
   channel with no drift limit is passed over, whatever text it has.
 
 ## How a point is judged
-A **steady stretch** has at least `--required-samples` samples in a row, from one run in the point's
-configuration, with no gap longer than `--max-gap` seconds. Throughout it, every channel reads
-strictly inside its range, each set channel is within ± its tolerance of the target, and each
-measured channel is within ± its tolerance of one level. Each unbroken spell of readable samples on
-target gives one stretch, its longest.
+A sample is **on target** if each set channel is within ± its tolerance of the point's target. It's
+**off target** if a set channel reads further away than that, unless the reading is beyond the
+channel's range. Like a blank, such a reading doesn't show where the channel was.
+
+A **spell** is an unbroken series of samples on target, from one run in the point's configuration.
+Every channel reads strictly inside its range, and no gap is longer than `--max-gap` seconds, so a
+single gust or lost reading ends it.
+
+A **steady stretch** is a part of a spell, with at least `--required-samples` samples, in which each
+measured channel is within ± its tolerance of one level. A spell gives only its longest stretch, or
+the later in a tie.
 
 A stretch is **valid** if the zeros just before and after it are of its configuration, and differ by
 no more than each drift limit. On a channel with a drift limit, both zeros have to read strictly
@@ -61,8 +72,13 @@ zeros, differ by no more than each repeat limit.
 | doubtful | It has steady stretches, but none is valid or the valid ones disagree. |
 | missing | It has no steady stretch. |
 
-If the plan lists a condition again, the second listing needs two separate visits, the third needs
-three, and so on. [NOTES.md](NOTES.md) has the finer rules.
+A **visit** to a point lasts until its run ends, or until `--required-samples` samples in a row are
+off target. So a gust or a pause doesn't end a visit, which may have several stretches.
+
+A point's **condition** is its configuration, its targets and any approach. A condition that's listed
+again is a **planned repeat**: the second listing needs valid stretches from two visits, the third
+from three, and so on. Such a listing is missing if too few visits were steady, and doubtful if too
+few were valid. [NOTES.md](NOTES.md) has the finer rules.
 
 A set channel is **blind** where it's blank or beyond its range, in any mix, for
 `--required-samples` samples in a row in one run.
@@ -71,8 +87,7 @@ So that a rerun doesn't fail in the same way, the reasons `never on target`, `st
 `steady, but never with …` end with any bad instruments: `; blank or out of range: alpha, lift`. From
 the runs that the point uses, and in the channels' order, they name:
 - each channel that was blank or out of range in a sample on target;
-- each set channel that was blind, counting only samples in which no set channel read off target. A
-  reading that's blank or beyond its range isn't off target.
+- each set channel that was blind in a row of samples of which none was off target.
 
 ## Approaches
 Near the stall, a wing gives one lift on the way up and another on the way down. To measure both,
@@ -82,16 +97,16 @@ plan a point for each:
     U12,clean,30,12,alpha rising
     D12,clean,30,12,alpha falling
 
-A stretch's **approach** on a channel comes from the latest place before it where that channel was
-off target on one side for `--required-samples` samples in a row. If it was below the target, the
-channel was rising, and if above, falling. So a brief overshoot or a gust changes nothing.
+A **lead-in** is `--required-samples` samples in a row in which a channel is off target on one side.
+A stretch's **approach** on a channel comes from the latest lead-in before it. If that was below the
+target, the channel was rising, and if above, falling. So a brief overshoot or a gust changes nothing.
 
 - Only that channel's readings matter. One that's blank or beyond the range breaks the row, and one
   at the very end of the range counts. A gap in time doesn't matter.
 - Only the stretch's own run counts. Stopping the wind resets the flow, so samples are left out if
   they're timed before the latest zero, of any configuration, that's at or before the stretch's start.
 - A channel that's blind may have gone anywhere, so nothing before that counts on that channel.
-- If there's no such place, the stretch serves neither direction.
+- If there's no lead-in, the stretch serves neither direction.
 
 A point with an approach is judged as above, on just the stretches that had it. If it has only
 others, it's missing: `steady, but never with alpha falling`. The list of repeats shows it as
@@ -137,6 +152,46 @@ First come the plan's columns that aren't `point`, `configuration`, `ignore_runs
 planned point, in order of their first samples. Last come the names in `ignore_runs` that no run in
 the point's configuration has, in the plan's order. A warning never changes a status, the list of
 repeats or the exit code.
+
+## What's proved, and what's tested
+**The main guarantees are proved,** for every campaign that the library judges. They go by the samples
+that were supplied, and by each spell's longest stretch, so they don't rule out the cases under
+"Limits".
+- A point is accepted only on stretches that are steady, long enough and of its own configuration.
+  Whatever its slack, each of their samples is on target and inside every instrument's range.
+- No point is accepted on a sample between two neighboring zeros that drifted too far. Nor is it on a
+  zero that was read at an end of the range other than 0, on a channel with a drift limit.
+- A point with an approach is accepted only on stretches that had it, and no stretch serves as both
+  rising and falling on one channel at the same targets.
+- Each point gets just the status that the rules above give it. So it's accepted, with all its valid
+  stretches, just when it has enough valid visits and those stretches agree. Another point's slack
+  never changes that.
+- Each point that isn't accepted is listed to repeat once, under its own configuration, and no
+  accepted point is.
+
+**These are proved too:**
+- The library refuses its inputs just when they don't fit together, as with runs that overlap in
+  time. Otherwise it loses, changes and adds nothing, and joins only the neighboring pieces of a run.
+- The command judges all that it read, by the options that it was given. It prints the library's
+  report, and exits with 0 if every point was accepted, 1 if not, or 3 if the report couldn't be
+  written. When it refuses a file, it exits with 2 and writes no report.
+- A missing point's verdict rightly says whether it lacked a steady stretch, its approach, or a
+  planned repeat's visits. A disagreement has the repeat limit that the point was judged by.
+- There's one warning for each unplanned configuration, each ignored run that isn't there and each
+  unused column that was found in the plan, and there are no others.
+
+**The rest is only tested,** by examples, on generated files, and against a slow model of the rules:
+- Reading the options and the CSV is only tested. That covers which file each option names, rounding
+  numbers, refusing bad files and cells, finding and passing over unused columns, and never taking
+  one line for part of another.
+- So is the report's text: that it shows the verdicts, the warnings and the repeats correctly and in
+  order. The wording of refusals is too.
+- So are the other details of a reason, such as its counts, the fault in the zeros, the bad
+  instruments and any opposite approaches, and that another point's slack never changes them.
+- So is speed, with many points, hundreds of channels, or a run that gusts split into many stretches.
+
+It isn't proved that the program never panics. Indexes and arithmetic that aren't proved safe are
+checked at run time, and a failed check stops it with no report.
 
 ## Limits
 The rules can mislead an engineer in these cases. In all but the last group, a point may be accepted
@@ -219,75 +274,15 @@ All the samples are held in memory, and the time grows with a configuration's sa
 points. Three million samples of eight channels, against 1,000 points in one configuration, took
 45 s and 550 MB.
 
-## What's proved, and what's tested
-**Proved of `Campaign.new`:**
-- It refuses its inputs just when they don't fit together, as with runs that overlap in time, a
-  channel with a reserved name, or an approach on a channel that isn't set.
-- The campaign has the criteria, channels, plan and zeros that it was given, with none lost, changed
-  or added.
-- It has each sample once, in order of time, under the run name and configuration that it came with.
-  Neighboring pieces of a run are joined, and nothing else is.
+## Working on it
+`sh .ci/run` proves the claims and runs all the tests. `stet test` is quicker while you edit.
 
-**Proved of `assess`.** These rules go by the samples that were supplied, and by each spell's longest
-stretch alone. They don't rule out the cases under "Limits".
-- Each point gets just the status that "How a point is judged", "Approaches" and "Slack" give it,
-  planned repeats and `ignore_runs` included. So it's accepted just when it has enough valid visits
-  and its valid stretches all agree.
-- An accepted point comes with all of its valid stretches, and no others. Each is steady and long
-  enough, and was recorded in the point's configuration.
-- Whatever its slack, every sample that a point is accepted on is on its targets and inside every
-  instrument's range.
-- No point is accepted on a sample between two neighboring zeros that drifted too far, whatever its
-  slack.
-- No point is accepted on a zero that was read at an end of its range other than 0, on a channel
-  with a drift limit.
-- A point with an approach is accepted only on stretches that had it, as "Approaches" defines it.
-  So the channel was never blind between its lead-in and the stretch. That can't see a move during
-  a shorter dropout, or one in a file that was left out. No stretch serves as both rising and
-  falling on one channel, at the same targets.
-- One point's slack never changes another's status, or which stretches it's accepted on.
-- When repeats disagree, the verdict has the repeat limit that the point was judged by.
-- A point that has a steady stretch is never missing, unless it's a later listing of a condition, or
-  none of its stretches had its approach.
-- Each point that isn't accepted is listed to repeat once, under its own configuration, and no
-  accepted point is.
-- There's one warning for each configuration that has a run and no point, for each run that a point
-  ignores and its configuration doesn't have, and for each unused column that was found in the plan.
-  There are no others. Finding those columns is only tested.
-
-**Proved of the command:**
-- It judges by the `--required-samples` and `--max-gap` that it was given, and loses no channel,
-  point, unused column, zero or sample between reading the CSV and judging.
-- It then prints the library's report, and exits with 0 if every point was accepted and with 1 if
-  not, or with 3 if the report couldn't be written.
-- When it refuses a file, it exits with 2, and writes no report. Noticing that a file is absent, or
-  has a bad cell or column, is only tested.
-
-**Where the proofs stop.** They begin at the records that are read from CSV and the parsed options,
-and end at the verdicts, the list of repeats, the warnings and the exit code. That the report's text
-shows them correctly is only tested. Nor is it proved that the program never panics: indexes and
-arithmetic that aren't proved safe are checked at run time, and a failed check stops it with no
-report.
-
-**Only tested:**
-- Reading CSV: that points, samples and zeros become the right records and each number is rounded to
-  the nearest, on generated files. Reading channels, approaches and slacks, and refusing bad cells
-  and columns, by examples.
-- That a column that's passed over changes nothing that's read, on generated files of each kind.
-- That no line below a header is taken for part of another, on files of each kind with stray quotes.
-- That an option can't be given twice, and that hundreds of measured channels don't slow the search.
-- That approaches add little time, in a long run that gusts split into many stretches.
-- That each option's file is the one that's read, and that the report shows the verdicts and the
-  repeats, with its configurations in order. The library and the command are compared with a slow
-  model, on generated campaigns that have five channels, several files of samples, planned repeats,
-  approaches, slacks and `ignore_runs`.
-- That one point's slack never changes another's details, on generated campaigns, and that a column
-  of blanks and 1s leaves the report and the exit code as they were, by examples.
-- That a disagreement's details point out opposite approaches, against the slow model, and that they
-  name the first such channel, by examples.
-- Which instruments a missing point's reason names, against the slow model.
-- Which of the plan's columns are unused, and the order and wording of the warnings. On generated
-  files, the command gives the report and the exit code that it would without the unused names, plus
-  a slow model's warnings.
-- The details of why a point is doubtful or missing, the wording of refusals, and the report's
-  layout, by examples.
+| To find | Look in |
+|-|-|
+| how a point is judged, step by step | `judge`, in src/verdicts.stet |
+| where a set channel is, and how the ends of its range count | src/targets.stet |
+| a module's tests | the .tests file beside it, with shared helpers in src/fixtures.tests |
+| the command's tests | src/main.tests, and src/command/ by subject |
+| the slow models, which import nothing of the library | src/model/ |
+| the comparisons with the model of the rules | against_model.tests, in src/ and src/command/ |
+| the scripts that run the built program | test/ |
