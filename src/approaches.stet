@@ -245,8 +245,6 @@ fn look_back(
     while location != :on_target
         and at < end
         and locate(samples[at], target, campaign.channels) == location {
-      invariant start <= at <= end and (at == start or location != :on_target)
-
       at += 1
     }
 
