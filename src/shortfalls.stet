@@ -24,6 +24,10 @@ pub fn explain(
   visits: Int,
   needed: Int,
 ) -> Shortfall {
+  claim if visits == 0 and found.all(it => it.size() < campaign.criteria.required_samples) {
+    result is :not_run | :never_on_target(_) | :too_short(_, _)
+  }
+
   if visits > 0 { return :not_repeated(visits, needed) }
   if not campaign.runs.any(run => point.draws_on(run)) { return :not_run }
 
