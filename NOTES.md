@@ -38,7 +38,7 @@
 - A row of the plan that has nothing but a slack of 1 is passed over, like an empty one. With any
   other slack, it's refused.
 - More slack can turn an accepted point doubtful. A stretch may grow to take in a zero, or a noisy
-  visit may now give a stretch, which disagrees.
+  spell may now give a stretch, which disagrees.
 - Points with different targets are judged apart, so one stretch can serve two whose tolerances
   overlap.
 - Two repeats that agree don't outvote a third. The point stays doubtful until an engineer names the

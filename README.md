@@ -49,8 +49,8 @@ Each file is CSV with a header, as in [example/](example). Other columns are pas
 
 ## How a point is judged
 A sample is **on target** if each set channel is within ± its tolerance of the point's target. It's
-**off target** if a set channel reads further away than that, unless the reading is beyond the
-channel's range. Like a blank, such a reading doesn't show where the channel was.
+**off target** if a set channel is seen to be further away than that. A reading that's blank or beyond
+the range doesn't show where the channel was, but one at the very end of the range does.
 
 A **spell** is an unbroken series of samples on target, from one run in the point's configuration.
 Every channel reads strictly inside its range, and no gap is longer than `--max-gap` seconds, so a
